@@ -1,0 +1,36 @@
+// A block trade: what each fund ordered, and the pieces in which the order was filled.
+
+// The exchange's smallest tick is 0.1 yen, but a trade outside the auction may have four places.
+pub type Yen = Decimal(4)
+pub type Price = Yen where it > 0, "must be more than 0"
+pub type Count = Int where it >= 1, "must be 1 or more"
+
+pub data Order { fund: Text, lots: Count }
+pub data Fill { id: Text, lots: Count, price: Price }
+
+pub type Block {
+  pub readonly lot_size: Count,  // in shares
+  pub readonly orders: List<Order>,
+  pub readonly fills: List<Fill>,
+}
+
+pub table Problem | message: Str {
+  no_fills        | "there are no fills to share out"
+  overfilled      | "the fills add up to more shares than the funds ordered"
+  too_many_shares | "the orders add up to more shares than can be counted"
+  too_costly      | "the fills cost more than can be counted, which is about 922 trillion yen"
+}
+
+// Refuses a block whose total shares or cost wouldn't fit in an Int, so that any part of it fits.
+pub fn Block.new(lot_size: Count, take orders: List<Order>, take fills: List<Fill>) -> Block {
+  if fills.is_empty() { fail Problem.no_fills }
+
+  ordered_lots = orders.sum(order => i128(order.lots))
+  if ordered_lots > Int.max_value() / lot_size { fail Problem.too_many_shares }
+  if fills.sum(fill => i128(fill.lots)) > ordered_lots { fail Problem.overfilled }
+
+  cost = fills.sum(fill => i128(fill.lots * lot_size) * fill.price.units)
+  if cost > Int.max_value() { fail Problem.too_costly }
+
+  Block { lot_size, orders, fills }
+}

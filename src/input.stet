@@ -1,0 +1,61 @@
+// Reads the orders and the fills from CSV. The files count shares, and the program counts lots.
+import csv
+import unicode
+import ./block { Count, Fill, Order, Price }
+
+data OrderRow { fund: Text, shares: Count }
+data FillRow { fill: Text, shares: Count, price: Price }
+
+OrderRow is csv.Csv
+FillRow is csv.Csv
+
+pub data BadRow { line: Int, problem: Text }
+
+BadRow is Shown {
+  fn text(self) -> Text { "line {@line}: {@problem}" }
+}
+
+const trimmed = csv.RecordOptions { trim_cells: true }
+
+pub fn parse_orders(text: Str, lot_size: Count) -> List<Order> {
+  var rows = csv.named_reader(text, ','), names = Set<Text>(), orders = List<Order>()
+  while rows.next() {
+    row = rows.decode<OrderRow>(trimmed)
+    add_name(edit names, row.fund, "fund", rows.line)
+    orders.push(Order { fund: row.fund, lots: whole_lots(row.shares, lot_size, rows.line) })
+  }
+
+  orders
+}
+
+pub fn parse_fills(text: Str, lot_size: Count) -> List<Fill> {
+  var rows = csv.named_reader(text, ','), names = Set<Text>(), fills = List<Fill>()
+  while rows.next() {
+    row = rows.decode<FillRow>(trimmed)
+    add_name(edit names, row.fill, "fill", rows.line)
+    lots = whole_lots(row.shares, lot_size, rows.line)
+    fills.push(Fill { id: row.fill, lots, price: row.price })
+  }
+
+  fills
+}
+
+// A repeated name is most likely a row that was pasted twice, so it's refused and not merged.
+fn add_name(edit names: Set<Text>, name: Str, column: Str, line: Int) {
+  key = unicode.name_key(name)
+  if key.is_empty() { fail BadRow { line, problem: "the {column} is blank" } }
+  if not names.add(key) {
+    fail BadRow { line, problem: "{column} {name} is listed twice" }
+  }
+}
+
+fn whole_lots(shares: Count, lot_size: Count, line: Int) -> Count {
+  claim fails == (shares % lot_size != 0)
+  claim if succeeds { result * lot_size == shares }
+
+  if shares % lot_size != 0 {
+    fail BadRow { line, problem: "{shares} shares aren't a whole number of lots of {lot_size}" }
+  }
+
+  shares / lot_size
+}

@@ -1,0 +1,40 @@
+test "columns are found by name, and others are ignored" {
+  expect parse_fills("time,price,fill,shares\n09:00,2500.5, F1 ,300\n", 100)
+    == [Fill { id: "F1", lots: 3, price: 2500.5 }]
+}
+
+test "a file from a spreadsheet is read" {
+  expect parse_orders("\u{feff}fund,shares\r\n\"年金, 第1\",200\r\n\r\n", 100)
+    == [Order { fund: "年金, 第1", lots: 2 }]
+}
+
+test "an odd lot is refused" {
+  expect parse_orders("fund,shares\nA,100\nB,150\n", 100) fails BadRow { line: 3, .. }
+  expect parse_fills("fill,shares,price\nF1,50,100\n", 100) fails BadRow { line: 2, .. }
+}
+
+test "a name that's blank or repeated is refused" {
+  expect parse_orders("fund,shares\n\u{3000},100\n", 100) fails BadRow { line: 2, .. }
+  expect parse_orders("fund,shares\nTopix,100\nTOPIX,100\n", 100) fails BadRow { line: 3, .. }
+  expect parse_fills("fill,shares,price\nF1,1,5\nF1,1,5\n", 1) fails BadRow { line: 3, .. }
+}
+
+test "a price has to be positive, and is never rounded" {
+  price = each("0", "-5", "100.00001", "cheap", "", "9999999999999999")
+  expect parse_fills("fill,shares,price\nF1,100,{price}\n", 100) fails csv.RecordError {
+    column: "price",
+    line: 2,
+    ..,
+  }
+}
+
+test "shares have to be a positive whole number" {
+  shares = each("0", "-100", "100.5", "", "99999999999999999999")
+  expect parse_orders("fund,shares\nA,{shares}\n", 100) fails csv.RecordError {
+    column: "shares",
+    line: 2,
+    ..,
+  }
+}
+
+expect parse_orders("fund,lots\nA,1\n", 100) fails csv.RecordError { column: "shares", .. }
