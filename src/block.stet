@@ -34,3 +34,19 @@ pub fn Block.new(lot_size: Count, take orders: List<Order>, take fills: List<Fil
 
   Block { lot_size, orders, fills }
 }
+
+// What some lots of one fill cost.
+pub fn Block.cost_of(self, fill: Size, lots: Int) -> Yen {
+  claim result.units == lots * lot_cost(self, fill)
+
+  @fills[fill].price * @lot_size * lots
+}
+
+// The spec functions count money in a Yen's units, which are ten-thousandths of a yen.
+pub spec fn lot_cost(block: Block, fill: Int) -> Int {
+  if block.fills.get(fill) is some(found) { found.price.units * block.lot_size } else { 0 }
+}
+
+pub spec fn total_cost(block: Block) -> Int {
+  block.fills.sum(fill => fill.lots * (fill.price.units * block.lot_size))
+}

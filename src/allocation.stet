@@ -1,0 +1,127 @@
+// Which fund gets which lots. The claims on Allocation hold for every one that the program has,
+// whether it came from Python or from the search. Funds and fills are known by their positions.
+import ./block { Block, Yen, lot_cost, total_cost }
+import ./old_module { Deal, OldModule }
+
+pub type Lots = Int where it >= 0
+
+// One fund's part of the block. `lots` says how many it gets from each fill.
+pub data Portion { quantity: Lots, lots: List<Lots>, cost: Yen }
+
+pub type Allocation { pub readonly block: Block, pub readonly portions: List<Portion> }
+  claim @portions.size == @block.orders.size
+  claim every portion in @portions { portion.lots.size == @block.fills.size }
+
+  // Each fund receives exactly its quantity, which is no more than it ordered.
+  claim every portion in @portions { portion.lots.sum() == portion.quantity }
+  claim every fund, portion in @portions { portion.quantity <= @block.orders[fund].lots }
+
+  // Every fill is used up exactly.
+  claim every at, fill in @block.fills { handed_out(@portions, at) == fill.lots }
+
+  // Each fund pays for just the lots that it gets, and together they pay what the fills cost.
+  claim every portion in @portions { portion.cost.units == bill(@block, portion.lots) }
+  claim @portions.sum(portion => portion.cost.units) == total_cost(@block)
+
+spec fn lots_from(portion: Portion, fill: Int) -> Int { portion.lots.get(fill) else 0 }
+
+spec fn handed_out(portions: [Portion], fill: Int) -> Int {
+  portions.sum(portion => lots_from(portion, fill))
+}
+
+spec fn bill(block: Block, lots: [Lots]) -> Int {
+  range_list(0, lots.size).sum(fill => lots[fill] * lot_cost(block, fill))
+}
+
+pub table WrongDeal | message: Str {
+  wrong_shape       | "it doesn't list each fund and each fill once"
+  negative_lots     | "it deals a negative number of lots"
+  wrong_quantity    | "a fund isn't dealt its quantity"
+  beyond_order      | "a fund gets more than it ordered"
+  fill_not_used_up  | "a fill isn't used up exactly"
+}
+
+// Has the old module deal out the block.
+pub fn Allocation.by_rotation(block: Block) -> Allocation {
+  claim if succeeds { result.block == block }
+
+  ordered = block.orders.map(order => Int(order.lots))
+  filled = block.fills.map(fill => Int(fill.lots))
+  Allocation.checked(block, OldModule.deal(ordered, filled))
+}
+
+pub fn Allocation.checked(block: Block, deal: Deal) -> Allocation {
+  claim if succeeds { result.block == block }
+  claim if succeeds {
+    deal.quantities.size == result.portions.size
+      and deal.lots.size == result.portions.size
+      and every fund, portion in result.portions {
+        portion.quantity == deal.quantities[fund] and portion.lots == deal.lots[fund]
+      }
+  }
+
+  if deal.quantities.size != block.orders.size
+      or deal.lots.size != block.orders.size
+      or deal.lots.any(row => row.size != block.fills.size) {
+    fail WrongDeal.wrong_shape
+  }
+
+  // The fills are checked first, since the costs are only known to fit once they're right.
+  for at, fill in block.fills {
+    if deal.lots.any(row => row[at] < 0) { fail WrongDeal.negative_lots }
+    if deal.lots.sum(row => i128(row[at])) != fill.lots { fail WrongDeal.fill_not_used_up }
+  }
+
+  var portions = List<Portion>()
+  for fund, row in deal.lots {
+    invariant every at in 0..block.fills.size {
+      handed_out(portions, at) == deal.lots[..fund].sum(done => done[at])
+    }
+
+    quantity = deal.quantities[fund]
+    if row.sum() != quantity { fail WrongDeal.wrong_quantity }
+    if quantity > block.orders[fund].lots { fail WrongDeal.beyond_order }
+    lots = row.map(count => Lots(count))
+    portions.push(Portion { quantity, lots, cost: cost_of_lots(block, lots) })
+  }
+
+  proof costs_add_up(block, portions)
+  Allocation { block, portions }
+}
+
+fn cost_of_lots(block: Block, lots: [Lots]) -> Yen {
+  claim result.units == bill(block, lots)
+
+  var cost = Yen(0)
+  for fill, count in lots { cost += block.cost_of(fill, count) }
+  cost
+}
+
+// The same costs are added up by fund and by fill.
+proof fn costs_add_up(block: Block, portions: [Portion]) {
+  require every portion in portions { portion.lots.size == block.fills.size }
+  require every portion in portions { portion.cost.units == bill(block, portion.lots) }
+  require every at, fill in block.fills { handed_out(portions, at) == fill.lots }
+  claim portions.sum(portion => portion.cost.units) == total_cost(block)
+
+  fills = range_list(0, block.fills.size)
+  prove every fill in fills {
+    handed_out(portions, fill) * lot_cost(block, fill)
+      == portions.sum(portion => lots_from(portion, fill) * lot_cost(block, fill))
+  } by {
+    sum_scaled(
+      portions,
+      lot_cost(block, fill),
+      portion => lots_from(portion, fill),
+      portion => lots_from(portion, fill) * lot_cost(block, fill),
+    )
+  }
+
+  sum_by_rows_or_columns(
+    portions,
+    fills,
+    (portion, fill) => lots_from(portion, fill) * lot_cost(block, fill),
+    portion => portion.cost.units,
+    fill => handed_out(portions, fill) * lot_cost(block, fill),
+  )
+}
