@@ -2,6 +2,7 @@
 // whether it came from Python or from the search. Funds and fills are known by their positions.
 import ./block { Block, Yen, lot_cost, total_cost }
 import ./old_module { Deal, OldModule }
+import ./spread { Purchase }
 
 pub type Lots = Int where it >= 0
 
@@ -95,6 +96,10 @@ fn cost_of_lots(block: Block, lots: [Lots]) -> Yen {
   var cost = Yen(0)
   for fill, count in lots { cost += block.cost_of(fill, count) }
   cost
+}
+
+pub fn Allocation.purchases(self) -> List<Purchase> {
+  @portions.map(portion => Purchase { cost: portion.cost, lots: portion.quantity })
 }
 
 // The same costs are added up by fund and by fill.

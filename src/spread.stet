@@ -1,0 +1,79 @@
+// Average prices and the gap between them. They're compared as exact fractions, and only rounded to
+// be shown. Every lot of a block is the same size, so the cost per lot stands in for the price.
+import big
+import ./block { Count, Yen }
+
+// What a fund pays, and for how many lots. One with no lots has no average price.
+pub data Purchase { cost: Yen, lots: Int } where lots >= 0
+
+pub spec fn costs_no_more_per_lot(a: Purchase, b: Purchase) -> Bool {
+  a.cost.units * b.lots <= b.cost.units * a.lots
+}
+
+pub fn Purchase.is_cheaper_than(self, other: Purchase) -> Bool {
+  claim result == not costs_no_more_per_lot(other, self)
+
+  i128(@cost.units) * other.lots < i128(other.cost.units) * @lots
+}
+
+pub fn Purchase.average_price(self, lot_size: Count) -> Yen? {
+  if @lots == 0 { none } else { @cost.div(@lots * lot_size, :half_up) }
+}
+
+// The gap from the best average price to the worst.
+pub data Spread { best: Purchase, worst: Purchase } where best.lots > 0 and worst.lots > 0
+
+pub spec fn is_spread_of(spread: Spread, purchases: [Purchase]) -> Bool {
+  purchases.has(spread.best) and purchases.has(spread.worst) and every purchase in purchases {
+    if purchase.lots > 0 {
+      costs_no_more_per_lot(spread.best, purchase) and costs_no_more_per_lot(purchase, spread.worst)
+    }
+  }
+}
+
+// A spread's width is worst.cost / worst.lots - best.cost / best.lots, which is this fraction.
+pub spec fn numerator(spread: Spread) -> Int {
+  spread.worst.cost.units * spread.best.lots - spread.best.cost.units * spread.worst.lots
+}
+
+pub spec fn denominator(spread: Spread) -> Int { spread.worst.lots * spread.best.lots }
+
+pub spec fn is_no_wider(a: Spread, b: Spread) -> Bool {
+  numerator(a) * denominator(b) <= numerator(b) * denominator(a)
+}
+
+pub fn Spread.of(purchases: [Purchase]) -> Spread {
+  require purchases.any(purchase => purchase.lots > 0)
+  claim is_spread_of(result, purchases)
+
+  first = purchases.first_where(purchase => purchase.lots > 0) else never
+  var best = first, worst = first
+  for purchase in purchases {
+    if purchase.lots == 0 { continue }
+    if purchase.is_cheaper_than(best) { best = purchase }
+    if worst.is_cheaper_than(purchase) { worst = purchase }
+  }
+
+  Spread { best, worst }
+}
+
+fn Spread.width_times_lots(self) -> big.Integer {
+  claim result.value() == numerator(self)
+
+  worst = big.Integer.from_int(@worst.cost.units).mul_int(@best.lots)
+  worst.sub(big.Integer.from_int(@best.cost.units).mul_int(@worst.lots))
+}
+
+pub fn Spread.is_narrower_than(self, other: Spread) -> Bool {
+  claim result == not is_no_wider(other, self)
+
+  own = @width_times_lots().mul_int(other.worst.lots).mul_int(other.best.lots)
+  own.compare(other.width_times_lots().mul_int(@worst.lots).mul_int(@best.lots)) < 0
+}
+
+// The width for one share, rounded to four places.
+pub fn Spread.width(self, lot_size: Count) -> Yen {
+  divisor = big.Integer.from_int(@worst.lots).mul_int(@best.lots).mul_int(lot_size)
+  width = @width_times_lots().div_rounded(divisor, :half_up) else panic("both funds have lots")
+  Yen.units(width.to_int() else panic("a gap is less than the highest price"))
+}
