@@ -2,7 +2,7 @@
 // whether it came from Python or from the search. Funds and fills are known by their positions.
 import ./block { Block, Yen, lot_cost, total_cost }
 import ./old_module { Deal, OldModule }
-import ./spread { Purchase }
+import ./spread { Purchase, transferred }
 
 pub type Lots = Int where it >= 0
 
@@ -98,8 +98,44 @@ fn cost_of_lots(block: Block, lots: [Lots]) -> Yen {
   cost
 }
 
-pub fn Allocation.purchases(self) -> List<Purchase> {
-  @portions.map(portion => Purchase { cost: portion.cost, lots: portion.quantity })
+pub fn Portion.purchase(self) -> Purchase { Purchase { cost: @cost, lots: @quantity } }
+
+pub fn Allocation.purchases(self) -> List<Purchase> { @portions.map(portion => portion.purchase()) }
+
+// One fund gives another a lot of one fill, and takes a lot of another fill in return.
+pub data Swap { given: Size, taken: Size }
+
+// The cost that passes from the first fund to the second, if they make this swap `times` times.
+pub fn Swap.transfer(self, block: Block, times: Lots) -> Yen {
+  block.cost_of(@given, times) - block.cost_of(@taken, times)
+}
+
+// Panics unless both funds have the lots.
+pub fn Allocation.swap(edit self, from: Size, to: Size, swap: Swap, times: Lots) {
+  require from != to
+  claim @block == old @block
+  claim @purchases() == old transferred(@purchases(), from, to, swap.transfer(@block, times))
+
+  @portions[from].trade(@block, swap.given, swap.taken, times)
+  @portions[to].trade(@block, swap.taken, swap.given, times)
+}
+
+fn Portion.trade(edit self, block: Block, given: Size, taken: Size, lots: Lots) {
+  claim @quantity == old @quantity and @lots.size == old @lots.size
+  claim @lots.sum() == old @lots.sum()
+  claim @cost.units == old @cost.units + lots * (lot_cost(block, taken) - lot_cost(block, given))
+  claim bill(block, @lots) - @cost.units == old (bill(block, @lots) - @cost.units)
+  claim every fill in 0..@lots.size {
+    @lots[fill]
+      == (old @lots)[fill]
+        + (if fill == taken { lots } else { 0 })
+        - (if fill == given { lots } else { 0 })
+  }
+
+  @lots[given] -= lots
+  @cost -= block.cost_of(given, lots)
+  @lots[taken] += lots
+  @cost += block.cost_of(taken, lots)
 }
 
 // The same costs are added up by fund and by fill.

@@ -20,6 +20,18 @@ pub fn Purchase.average_price(self, lot_size: Count) -> Yen? {
   if @lots == 0 { none } else { @cost.div(@lots * lot_size, :half_up) }
 }
 
+// The purchases after some cost has passed from one fund to another.
+pub fn transferred(
+  take purchases: List<Purchase>,
+  from: Size,
+  to: Size,
+  cost: Yen,
+) -> List<Purchase> {
+  purchases[from].cost -= cost
+  purchases[to].cost += cost
+  purchases
+}
+
 // The gap from the best average price to the worst.
 pub data Spread { best: Purchase, worst: Purchase } where best.lots > 0 and worst.lots > 0
 

@@ -1,0 +1,67 @@
+// An allocation that's being improved, beside the one that it started from. The search may propose
+// any exchange, but only this module can make one, so the claims here don't depend on the search.
+import ./allocation { Allocation, Swap }
+import ./block { Count, Yen }
+import ./spread { Spread, denominator, is_no_wider, is_spread_of, numerator, transferred }
+
+pub type Narrowing {
+  pub readonly before: Allocation,
+  pub readonly after: Allocation,
+  pub readonly spread_before: Spread,
+  pub readonly spread_after: Spread,
+}
+  // The fills are the same, and each fund keeps its quantity.
+  claim @after.block == @before.block
+  claim every fund, portion in @after.portions {
+    portion.quantity == @before.portions[fund].quantity
+  }
+
+  // The spreads are the true ones, and the gap never widens.
+  claim is_spread_of(@spread_before, @before.purchases())
+  claim is_spread_of(@spread_after, @after.purchases())
+  claim is_no_wider(@spread_after, @spread_before)
+
+pub fn Narrowing.new(start: Allocation) -> Narrowing {
+  claim result.before == start and result.after == start
+
+  spread = Spread.of(start.purchases())
+  Narrowing { before: start, after: start, spread_before: spread, spread_after: spread }
+}
+
+// An exchange of one lot or two between two funds, which is made `times` times over.
+pub data Exchange { from: Size, to: Size, first: Swap, second: Swap? = none, times: Count = 1 }
+  where from != to
+
+// Makes the exchange if it narrows the spread. It also makes one that leaves the spread as it is
+// and brings the two funds' averages closer, since several funds may share the worst average, and
+// then no single exchange can narrow anything.
+pub fn Narrowing.try_exchange(edit self, exchange: Exchange) -> Bool {
+  claim @before == old @before
+  claim is_no_wider(@spread_after, old @spread_after)
+  claim if not result { self == old self }
+
+  Exchange { from, to, first, second, times } = exchange
+  current = @after.purchases()
+  var proposed = transferred(current, from, to, first.transfer(@after.block, times))
+  if second is some(swap) {
+    proposed = transferred(proposed, from, to, swap.transfer(@after.block, times))
+  }
+
+  spread = Spread.of(proposed)
+  if @spread_after.is_narrower_than(spread) { return false }
+  if not spread.is_narrower_than(@spread_after) {
+    gap = Spread.of([proposed[from], proposed[to]])
+    if not gap.is_narrower_than(Spread.of([current[from], current[to]])) { return false }
+  }
+
+  @after.swap(from, to, first, times)
+  if second is some(swap) { @after.swap(from, to, swap, times) }
+  proof no_wider_is_transitive(spread, @spread_after, @spread_before)
+  @spread_after = spread
+  true
+}
+
+proof fn no_wider_is_transitive(a: Spread, b: Spread, c: Spread) {
+  require is_no_wider(a, b), is_no_wider(b, c)
+  claim is_no_wider(a, c)
+}
