@@ -1,0 +1,103 @@
+import ./block { Block, Count, Price }
+import ./samples { block_of }
+
+fn narrowed(block: Block) -> Narrowing { narrow(Allocation.by_rotation(block)) }
+
+fn widths(narrowing: Narrowing) -> Text {
+  "{narrowing.spread_before.width(100)} to {narrowing.spread_after.width(100)}"
+}
+
+expect nearest_difference([10, 20, 30], [5, 18], 14) == (30, 18)
+expect nearest_difference([10, 20, 30], [5, 18], 15) == (20, 5)
+expect nearest_difference([10, 20, 30], [5, 18], 1) == (20, 18)
+expect nearest_difference([10, 20], [20, 30], 7) is none
+
+test "a small fund no longer keeps all the early, cheap lots" {
+  expect widths(narrowed(block_of([2, 6], [(4, 500), (4, 510)]))) == "6.6667 to 0.0000"
+}
+
+test "a block with one fund or one price is left as it is" {
+  block = each(block_of([3], [(1, 500), (2, 510)]), block_of([1, 2], [(1, 500), (2, 500)]))
+  narrowing = narrowed(block)
+  expect narrowing.after == narrowing.before and widths(narrowing) == "0.0000 to 0.0000"
+}
+
+test "billions of lots aren't exchanged one by one" {
+  billion = 1_000_000_000
+  block = block_of([2 * billion, 6 * billion], [(4 * billion, 500), (4 * billion, 510)])
+  expect widths(narrowed(block)) == "6.6667 to 0.0000"
+}
+
+// The rest is a plain model of SPEC.md, in which a fund is just a list of its lots' prices.
+
+type FewLots = Int where 1 <= it <= 6
+type Ticks = Int where 0 <= it <= 40
+type Orders = List<FewLots> where 1 <= it.size <= 5
+
+// Fills the orders from `pieces`, for as long as those fit.
+fn small_block(orders: Orders, pieces: [(FewLots, Ticks)]) -> Block {
+  var fills: List<(Count, Price)> = [(1, 502)], room = orders.sum() - 1
+  for (lots, ticks) in pieces {
+    if lots > room { continue }
+    fills.push((lots, Price.units(5_000_000 + 1000 * ticks)))
+    room -= lots
+  }
+
+  block_of(orders.map(lots => Count(lots)), fills)
+}
+
+// Leaves out the funds that got nothing.
+fn prices_by_fund(allocation: Allocation) -> List<List<Int>> {
+  var funds = List<List<Int>>()
+  for portion in allocation.portions {
+    var prices = List<Int>()
+    for at, fill in allocation.block.fills { prices.grow_by(portion.lots[at], fill.price.units) }
+    if not prices.is_empty() { funds.push(prices) }
+  }
+
+  funds
+}
+
+// In sixtieths, since every fund's size divides 60.
+fn gap(funds: [List<Int>]) -> Int {
+  averages = funds.map(prices => prices.sum() * 60 / prices.size).sorted()
+  averages[averages.size - 1] - averages[0]
+}
+
+fn exchanged(take funds: List<List<Int>>, a: Int, i: Int, b: Int, j: Int) -> List<List<Int>> {
+  (funds[a][i], funds[b][j]) = (funds[b][j], funds[a][i])
+  funds
+}
+
+fn can_be_narrowed(funds: List<List<Int>>) -> Bool {
+  for a in 0..funds.size {
+    for b in 0..a {
+      for i in 0..funds[a].size {
+        for j in 0..funds[b].size {
+          if gap(exchanged(funds, a, i, b, j)) < gap(funds) { return true }
+        }
+      }
+    }
+  }
+
+  false
+}
+
+fn expect_rules_to_hold(block: Block) {
+  narrowing = narrowed(block)
+  before = prices_by_fund(narrowing.before)
+  after = prices_by_fund(narrowing.after)
+  expect after.map(prices => prices.size) == before.map(prices => prices.size)
+  expect after.flatten().sorted() == before.flatten().sorted()
+  expect gap(after) <= gap(before)
+  expect narrowing.spread_before.width(100).units == (gap(before) + 30) / 60
+  expect narrowing.spread_after.width(100).units == (gap(after) + 30) / 60
+  expect not can_be_narrowed(after)
+}
+
+test "the rules hold, and no exchange is left that would narrow the spread" (
+  orders: Orders,
+  pieces: List<(FewLots, Ticks)>,
+) {
+  expect_rules_to_hold(small_block(orders, pieces))
+}
