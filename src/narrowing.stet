@@ -32,6 +32,10 @@ pub fn Narrowing.new(start: Allocation) -> Narrowing {
 pub data Exchange { from: Size, to: Size, first: Swap, second: Swap? = none, times: Count = 1 }
   where from != to
 
+pub fn Exchange.swaps(self) -> List<Swap> {
+  if @second is some(second) { [@first, second] } else { [@first] }
+}
+
 // Makes the exchange if it narrows the spread. It also makes one that leaves the spread as it is
 // and brings the two funds' averages closer, since several funds may share the worst average, and
 // then no single exchange can narrow anything.

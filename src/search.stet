@@ -6,27 +6,33 @@
 //
 // The search ends because each exchange either narrows the spread, or keeps it and lowers the
 // variance of the averages, so no allocation comes up twice.
-import ./allocation { Allocation, Portion, Swap }
+import ./allocation { Allocation, Lots, Portion, Swap }
+import ./block { Count }
 import ./hand { Hand }
 import ./narrowing { Exchange, Narrowing }
+
+type Kind = one_lot | two_lots
 
 pub fn narrow(start: Allocation) -> Narrowing {
   claim result.before == start
 
   var narrowing = Narrowing.new(start)
   var hands = start.portions.map(portion => Hand.new(start.block, portion.lots))
-  while sweep(edit narrowing, edit hands) {}
+
+  // Exchanges of two lots take far longer to find, so they wait until no single lot helps.
+  while sweep(edit narrowing, edit hands, :one_lot)
+    or sweep(edit narrowing, edit hands, :two_lots) {}
   narrowing
 }
 
 // Evens out each pair of funds in turn, and returns whether it made any exchange.
-fn sweep(edit narrowing: Narrowing, edit hands: [Hand]) -> Bool {
+fn sweep(edit narrowing: Narrowing, edit hands: [Hand], kind: Kind) -> Bool {
   claim narrowing.before == old narrowing.before
 
   var has_changed = false
   for a in 0..hands.size {
     for b in 0..a {
-      while improve_pair(edit narrowing, edit hands, a, b) { has_changed = true }
+      while improve_pair(edit narrowing, edit hands, a, b, kind) { has_changed = true }
     }
   }
 
@@ -34,35 +40,85 @@ fn sweep(edit narrowing: Narrowing, edit hands: [Hand]) -> Bool {
 }
 
 // Makes an exchange between two funds, or returns false if none would help.
-fn improve_pair(edit narrowing: Narrowing, edit hands: [Hand], a: Size, b: Size) -> Bool {
+fn improve_pair(
+  edit narrowing: Narrowing,
+  edit hands: [Hand],
+  a: Size,
+  b: Size,
+  kind: Kind,
+) -> Bool {
   claim narrowing.before == old narrowing.before
 
-  is_a_cheaper =
-    narrowing.after.portions[a].purchase().is_cheaper_than(narrowing.after.portions[b].purchase())
+  portions = narrowing.after.portions
+  is_a_cheaper = portions[a].purchase().is_cheaper_than(portions[b].purchase())
   (from, to) = if is_a_cheaper { (b, a) } else { (a, b) }
-  exchange = propose(narrowing.after, hands, from, to) else return false
+  ideal = ideal_transfer(portions[from], portions[to]) else return false
+  proposal = match kind {
+    :one_lot => propose_one_lot(portions, hands, from, to, ideal)
+    :two_lots => propose_two_lots(portions, edit hands, from, to, ideal)
+  }
+
+  exchange = proposal else return false
   if not narrowing.try_exchange(exchange) { return false }
 
   for fund in [from, to] {
-    for fill in [exchange.first.given, exchange.first.taken] {
-      hands[fund].update(narrowing.after.block, narrowing.after.portions[fund].lots, fill)
+    for swap in exchange.swaps() {
+      for fill in [swap.given, swap.taken] {
+        hands[fund].update(narrowing.after.block, narrowing.after.portions[fund].lots, fill)
+      }
     }
   }
 
   true
 }
 
-// The most promising exchange between a dearer fund and a cheaper one.
-fn propose(allocation: Allocation, hands: [Hand], from: Size, to: Size) -> Exchange? {
-  dearer = allocation.portions[from]
-  cheaper = allocation.portions[to]
-  ideal = try ideal_transfer(dearer, cheaper)
+fn propose_one_lot(
+  portions: [Portion],
+  hands: [Hand],
+  from: Size,
+  to: Size,
+  ideal: Int,
+) -> Exchange? {
   (given, taken) = try nearest_difference(hands[from].costs, hands[to].costs, ideal)
   first = Swap { given: hands[from].fill_costing(given), taken: hands[to].fill_costing(taken) }
+  available = min(portions[from].lots[first.given], portions[to].lots[first.taken])
+  Exchange { from, to, first, times: repeats(given - taken, ideal, available) }
+}
 
-  // Repeating an exchange for as long as it helps keeps a large block as quick as a small one.
-  available = min(dearer.lots[first.given], cheaper.lots[first.taken])
-  Exchange { from, to, first, times: min(max(ideal / (given - taken), 1), available) }
+fn propose_two_lots(
+  portions: [Portion],
+  edit hands: [Hand],
+  from: Size,
+  to: Size,
+  ideal: Int,
+) -> Exchange? {
+  from_lots = portions[from].lots
+  to_lots = portions[to].lots
+  hands[from].index_pairs(from_lots)
+  hands[to].index_pairs(to_lots)
+
+  (given, taken) = try nearest_difference(hands[from].pair_costs(), hands[to].pair_costs(), ideal)
+  given_fills = hands[from].pair_costing(from_lots, given)
+  taken_fills = hands[to].pair_costing(to_lots, taken)
+  available = min(pairs_held(from_lots, given_fills), pairs_held(to_lots, taken_fills))
+  Exchange {
+    from,
+    to,
+    first: Swap { given: given_fills.0, taken: taken_fills.0 },
+    second: Swap { given: given_fills.1, taken: taken_fills.1 },
+    times: repeats(given - taken, ideal, available),
+  }
+}
+
+fn pairs_held(lots: [Lots], fills: (Size, Size)) -> Int {
+  (first, second) = fills
+  if first == second { lots[first] / 2 } else { min(lots[first], lots[second]) }
+}
+
+// An exchange is repeated for as long as it doesn't pass the ideal, so that the time that the
+// search takes doesn't grow with the number of lots.
+fn repeats(transfer: Int, ideal: Int, available: Int) -> Count {
+  min(max(ideal / transfer, 1), available)
 }
 
 // The cost that would make two funds' averages equal, rounded down. It's none if they already are,

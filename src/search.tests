@@ -1,4 +1,5 @@
-import ./block { Block, Count, Price }
+import random
+import ./block { Block, Price }
 import ./samples { block_of }
 
 fn narrowed(block: Block) -> Narrowing { narrow(Allocation.by_rotation(block)) }
@@ -14,6 +15,15 @@ expect nearest_difference([10, 20], [20, 30], 7) is none
 
 test "a small fund no longer keeps all the early, cheap lots" {
   expect widths(narrowed(block_of([2, 6], [(4, 500), (4, 510)]))) == "6.6667 to 0.0000"
+}
+
+test "two lots are exchanged where no single lot would help" {
+  // The funds start with 500, 500, 513, 513 and 504, 506, 508, 510. The second pays 2 yen more, and
+  // any single lot would pass at least 4, but 504 + 510 for 500 + 513 passes just the 1 that's
+  // needed.
+  prices: List<Price> = [500, 504, 500, 506, 513, 508, 513, 510]
+  block = block_of([4, 4], prices.map(price => (Count(1), price)))
+  expect widths(narrowed(block)) == "0.5000 to 0.0000"
 }
 
 test "a block with one fund or one price is left as it is" {
@@ -69,12 +79,19 @@ fn exchanged(take funds: List<List<Int>>, a: Int, i: Int, b: Int, j: Int) -> Lis
   funds
 }
 
+// Tries every exchange of one lot or two between two funds.
 fn can_be_narrowed(funds: List<List<Int>>) -> Bool {
   for a in 0..funds.size {
     for b in 0..a {
       for i in 0..funds[a].size {
         for j in 0..funds[b].size {
-          if gap(exchanged(funds, a, i, b, j)) < gap(funds) { return true }
+          once = exchanged(funds, a, i, b, j)
+          if gap(once) < gap(funds) { return true }
+          for k in 0..i {
+            for l in 0..j {
+              if gap(exchanged(once, a, k, b, l)) < gap(funds) { return true }
+            }
+          }
         }
       }
     }
@@ -100,4 +117,14 @@ test "the rules hold, and no exchange is left that would narrow the spread" (
   pieces: List<(FewLots, Ticks)>,
 ) {
   expect_rules_to_hold(small_block(orders, pieces))
+}
+
+// Generated lists are mostly short, so these blocks are filled to the brim.
+test "the same holds of complete orders with many prices" {
+  var rng = random.new(1)
+  for _ in 0..300 {
+    orders = List.filled_by(2 + rng.below(4), _ => FewLots(1 + rng.below(6)))
+    pieces = List.filled_by(40, _ => (FewLots(1 + rng.below(3)), Ticks(rng.below(41))))
+    expect_rules_to_hold(small_block(orders, pieces))
+  }
 }
