@@ -1,0 +1,4 @@
+fund,shares
+年金ファンド,1000
+Topix Core,600
+Small Cap,400
