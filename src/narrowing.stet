@@ -45,24 +45,44 @@ pub fn Narrowing.try_exchange(edit self, exchange: Exchange) -> Bool {
   claim if not result { self == old self }
 
   Exchange { from, to, first, second, times } = exchange
-  current = @after.purchases()
-  var proposed = transferred(current, from, to, first.transfer(@after.block, times))
-  if second is some(swap) {
-    proposed = transferred(proposed, from, to, swap.transfer(@after.block, times))
-  }
-
-  spread = Spread.of(proposed)
-  if @spread_after.is_narrower_than(spread) { return false }
-  if not spread.is_narrower_than(@spread_after) {
-    gap = Spread.of([proposed[from], proposed[to]])
-    if not gap.is_narrower_than(Spread.of([current[from], current[to]])) { return false }
-  }
+  var transfer = first.transfer(@after.block, times)
+  if second is some(swap) { transfer += swap.transfer(@after.block, times) }
+  spread = @improved_spread(from, to, transfer) else return false
 
   @after.swap(from, to, first, times)
   if second is some(swap) { @after.swap(from, to, swap, times) }
   proof no_wider_is_transitive(spread, @spread_after, @spread_before)
   @spread_after = spread
   true
+}
+
+// The spread once this cost has passed between two funds, or none if that's no improvement.
+fn Narrowing.improved_spread(self, from: Size, to: Size, transfer: Yen) -> Spread? {
+  require from != to
+  claim if result is some(spread) {
+    is_no_wider(spread, @spread_after)
+      and is_spread_of(spread, transferred(@after.purchases(), from, to, transfer))
+  }
+
+  pair = [@after.portions[from].purchase(), @after.portions[to].purchase()]
+  new_pair = transferred(pair, 0, 1, transfer)
+  is_closer = Spread.of(new_pair).is_narrower_than(Spread.of(pair))
+
+  // Most exchanges leave both ends of the spread alone, so they needn't look at the other funds.
+  if not @is_at_an_end(from) and not @is_at_an_end(to) {
+    stays_inside = @spread_after.covers(new_pair[0]) and @spread_after.covers(new_pair[1])
+    return if is_closer and stays_inside { @spread_after } else { none }
+  }
+
+  spread = Spread.of(transferred(@after.purchases(), from, to, transfer))
+  if @spread_after.is_narrower_than(spread) { return none }
+  if is_closer or spread.is_narrower_than(@spread_after) { spread } else { none }
+}
+
+// An exchange can only narrow the spread if this is true of one of its funds.
+pub fn Narrowing.is_at_an_end(self, fund: Size) -> Bool {
+  purchase = @after.portions[fund].purchase()
+  purchase == @spread_after.best or purchase == @spread_after.worst
 }
 
 proof fn no_wider_is_transitive(a: Spread, b: Spread, c: Spread) {

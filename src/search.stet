@@ -19,7 +19,8 @@ pub fn narrow(start: Allocation) -> Narrowing {
   var narrowing = Narrowing.new(start)
   var hands = start.portions.map(portion => Hand.new(start.block, portion.lots))
 
-  // Exchanges of two lots take far longer to find, so they wait until no single lot helps.
+  // Exchanges of two lots take far longer to find, so they wait until no single lot helps, and are
+  // only tried where they could narrow the spread.
   while sweep(edit narrowing, edit hands, :one_lot)
     or sweep(edit narrowing, edit hands, :two_lots) {}
   narrowing
@@ -48,6 +49,10 @@ fn improve_pair(
   kind: Kind,
 ) -> Bool {
   claim narrowing.before == old narrowing.before
+
+  if kind is :two_lots and not narrowing.is_at_an_end(a) and not narrowing.is_at_an_end(b) {
+    return false
+  }
 
   portions = narrowing.after.portions
   is_a_cheaper = portions[a].purchase().is_cheaper_than(portions[b].purchase())

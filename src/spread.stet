@@ -69,6 +69,10 @@ pub fn Spread.of(purchases: [Purchase]) -> Spread {
   Spread { best, worst }
 }
 
+pub fn Spread.covers(self, purchase: Purchase) -> Bool {
+  not purchase.is_cheaper_than(@best) and not @worst.is_cheaper_than(purchase)
+}
+
 fn Spread.width_times_lots(self) -> big.Integer {
   claim result.value() == numerator(self)
 
