@@ -42,9 +42,20 @@ pub table WrongDeal | message: Str {
   fill_not_used_up  | "a fill isn't used up exactly"
 }
 
+spec fn is_as_dealt(portions: [Portion], deal: Deal) -> Bool {
+  deal.quantities.size == portions.size
+    and deal.lots.size == portions.size
+    and every fund, portion in portions {
+      portion.quantity == deal.quantities[fund] and portion.lots == deal.lots[fund]
+    }
+}
+
 // Has the old module deal out the block.
 pub fn Allocation.by_rotation(block: Block) -> Allocation {
   claim if succeeds { result.block == block }
+  claim if succeeds {
+    any OldModule.deal(_, _) returned deal { is_as_dealt(result.portions, deal) }
+  }
 
   ordered = block.orders.map(order => Int(order.lots))
   filled = block.fills.map(fill => Int(fill.lots))
@@ -53,13 +64,7 @@ pub fn Allocation.by_rotation(block: Block) -> Allocation {
 
 pub fn Allocation.checked(block: Block, deal: Deal) -> Allocation {
   claim if succeeds { result.block == block }
-  claim if succeeds {
-    deal.quantities.size == result.portions.size
-      and deal.lots.size == result.portions.size
-      and every fund, portion in result.portions {
-        portion.quantity == deal.quantities[fund] and portion.lots == deal.lots[fund]
-      }
-  }
+  claim if succeeds { is_as_dealt(result.portions, deal) }
 
   if deal.quantities.size != block.orders.size
       or deal.lots.size != block.orders.size
@@ -100,7 +105,15 @@ fn cost_of_lots(block: Block, lots: [Lots]) -> Yen {
 
 pub fn Portion.purchase(self) -> Purchase { Purchase { cost: @cost, lots: @quantity } }
 
-pub fn Allocation.purchases(self) -> List<Purchase> { @portions.map(portion => portion.purchase()) }
+pub fn Allocation.purchases(self) -> List<Purchase> {
+  // The claims about the spread are made of this list, so it has to be the funds' own figures.
+  claim result.size == @portions.size
+  claim every fund, portion in @portions {
+    result[fund].cost == portion.cost and result[fund].lots == portion.quantity
+  }
+
+  @portions.map(portion => portion.purchase())
+}
 
 // One fund gives another a lot of one fill, and takes a lot of another fill in return.
 pub data Swap { given: Size, taken: Size }
