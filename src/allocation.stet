@@ -159,17 +159,6 @@ proof fn costs_add_up(block: Block, portions: [Portion]) {
   claim portions.sum(portion => portion.cost.units) == total_cost(block)
 
   fills = range_list(0, block.fills.size)
-  prove every fill in fills {
-    handed_out(portions, fill) * lot_cost(block, fill)
-      == portions.sum(portion => lots_from(portion, fill) * lot_cost(block, fill))
-  } by {
-    sum_scaled(
-      portions,
-      lot_cost(block, fill),
-      portion => lots_from(portion, fill),
-      portion => lots_from(portion, fill) * lot_cost(block, fill),
-    )
-  }
 
   sum_by_rows_or_columns(
     portions,

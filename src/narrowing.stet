@@ -2,7 +2,7 @@
 // any exchange, but only this module can make one, so the claims here don't depend on the search.
 import ./allocation { Allocation, Swap }
 import ./block { Count, Yen }
-import ./spread { Spread, denominator, is_no_wider, is_spread_of, numerator, transferred }
+import ./spread { Spread, is_no_wider, is_spread_of, transferred }
 
 pub type Narrowing {
   pub readonly before: Allocation,
@@ -51,7 +51,6 @@ pub fn Narrowing.try_exchange(edit self, exchange: Exchange) -> Bool {
 
   @after.swap(from, to, first, times)
   if second is some(swap) { @after.swap(from, to, swap, times) }
-  proof no_wider_is_transitive(spread, @spread_after, @spread_before)
   @spread_after = spread
   true
 }
@@ -83,9 +82,4 @@ fn Narrowing.improved_spread(self, from: Size, to: Size, transfer: Yen) -> Sprea
 pub fn Narrowing.is_at_an_end(self, fund: Size) -> Bool {
   purchase = @after.portions[fund].purchase()
   purchase == @spread_after.best or purchase == @spread_after.worst
-}
-
-proof fn no_wider_is_transitive(a: Spread, b: Spread, c: Spread) {
-  require is_no_wider(a, b), is_no_wider(b, c)
-  claim is_no_wider(a, c)
 }
