@@ -12,8 +12,15 @@ def number(cell):
     return Fraction(cell.replace(",", ""))
 
 
-def rounded(value):
-    return Fraction(int(value * 10_000 + Fraction(1, 2)), 10_000)
+def units(price):
+    """A price in ten-thousandths of a yen, which is how hands, averages and spreads count here."""
+    return int(price * 10_000)
+
+
+def shown(amount):
+    """An amount in those units, rounded half up and written in yen."""
+    yen, fraction = divmod(int(amount + Fraction(1, 2)), 10_000)
+    return f"{yen:,}.{fraction:04}"
 
 
 def run(orders, fills, lot):
@@ -30,11 +37,70 @@ def run(orders, fills, lot):
     return [[line.split() for line in section.splitlines()[1:]] for section in report.split("\n\n")]
 
 
+def settled(orders, filled):
+    """Each fund's lots, by the largest remainders. `orders` and `filled` count lots too."""
+    total = sum(orders)
+    shares = [Fraction(order * filled, total) for order in orders]
+    quantities = [int(share) for share in shares]
+    while sum(quantities) < filled:
+        shortfalls = [share - quantity for share, quantity in zip(shares, quantities)]
+        quantities[shortfalls.index(max(shortfalls))] += 1
+    return quantities
+
+
+def dealt_so_far(quantities, count):
+    """How many of the first `count` lots each fund gets in rotation.
+
+    The old module goes through the fills with a queue. This finds how many rounds are complete, so
+    that the two share no mistake.
+    """
+    rounds, too_many = 0, max(quantities) + 1
+    while too_many - rounds > 1:
+        middle = (rounds + too_many) // 2
+        if sum([quantity if quantity < middle else middle for quantity in quantities]) <= count:
+            rounds = middle
+        else:
+            too_many = middle
+
+    dealt = [min(quantity, rounds) for quantity in quantities]
+    waiting = [fund for fund, quantity in enumerate(quantities) if quantity > rounds]
+    for fund in waiting[: count - sum(dealt)]:
+        dealt[fund] += 1
+    return dealt
+
+
+def in_rotation(quantities, fills, lot):
+    """The hand that the rotation deals to each fund. A hand counts its lots at each price."""
+    hands, count, before = [Counter() for _ in quantities], 0, [0] * len(quantities)
+    for shares, price in fills.values():
+        count += shares // lot
+        after = dealt_so_far(quantities, count)
+        for hand, had, has in zip(hands, before, after):
+            if has > had:
+                hand[units(price)] += has - had
+        before = after
+    return hands
+
+
+def average(hand):
+    return Fraction(sum(price * lots for price, lots in hand.items()), hand.total())
+
+
+def spread(hands):
+    averages = [average(hand) for hand in hands if hand]
+    return max(averages) - min(averages)
+
+
+def shown_average(hand):
+    return shown(average(hand)) if hand else "-"
+
+
 def audit(orders, fills, lot):
-    """Checks the rules in NOTES.md, and returns the spreads before and after."""
+    """Checks the rules in NOTES.md, and returns the funds' hands before and after."""
     funds, spreads, allocations, reconciliation = run(orders, fills, lot)
 
     received, paid, used = Counter(), Counter(), Counter()
+    hands = {fund: Counter() for fund in orders}
     for fund, fill, *cells in allocations[1:]:
         shares, price, cost = map(number, cells)
         assert shares > 0 and shares % lot == 0
@@ -42,15 +108,19 @@ def audit(orders, fills, lot):
         received[fund] += shares
         paid[fund] += cost
         used[fill] += shares
+        hands[fund][units(price)] += shares // lot
 
     assert used == {fill: shares for fill, (shares, _) in fills.items()}
-    filled, ordered = sum(used.values()), sum(orders.values())
+    filled = sum(used.values())
 
-    assert [row[0] for row in funds[1:]] == list(orders)
-    for fund, order, shares, cost, _, average in funds[1:]:
-        assert [number(order), number(shares), number(cost)] == [orders[fund], received[fund], paid[fund]]
-        assert abs(received[fund] - orders[fund] * filled / ordered) < lot
-        assert number(average) == rounded(paid[fund] / received[fund]) if received[fund] else average == "-"
+    quantities = settled([shares // lot for shares in orders.values()], filled // lot)
+    before, after = in_rotation(quantities, fills, lot), list(hands.values())
+    assert [received[fund] for fund in orders] == [quantity * lot for quantity in quantities]
+    assert all(received[fund] <= orders[fund] for fund in orders)
+    assert [[row[0], *map(number, row[1:4]), *row[4:]] for row in funds[1:]] == [
+        [fund, orders[fund], received[fund], paid[fund], shown_average(old), shown_average(new)]
+        for fund, old, new in zip(orders, before, after)
+    ]
 
     costs = {fill: shares * Fraction(price) for fill, (shares, price) in fills.items()}
     total = sum(costs.values())
@@ -60,9 +130,8 @@ def audit(orders, fills, lot):
         ["Total", filled, filled, total, total, 0],
     ]
 
-    before, after = (number(row[-1]) for row in spreads)
-    averages = [paid[fund] / shares for fund, shares in received.items()]
-    assert after == rounded(max(averages) - min(averages)) <= before
+    assert spreads == [["In", "rotation", shown(spread(before))], ["Now", shown(spread(after))]]
+    assert spread(after) <= spread(before)
     return before, after
 
 
@@ -81,7 +150,7 @@ def audit_a_busy_day(rng):
         fills[f"F{at}"] = (rng.randint(1, 20) * 100, price)
 
     before, after = audit(orders_for(fills, 100, 100, rng), fills, 100)
-    assert after < before / 10, (before, after)
+    assert spread(after) < spread(before) / 10
 
 
 def audit_an_awkward_block(rng):
@@ -94,8 +163,18 @@ def audit_an_awkward_block(rng):
     audit(orders_for(fills, rng.randint(1, 8), lot, rng), fills, lot)
 
 
+def audit_a_block_with_ties(rng):
+    """Few sizes and few prices, so that funds tie for a spare lot and for the ends of the spread."""
+    orders = {f"fund{at}": rng.choice([2, 4, 12]) * 100 for at in range(rng.randint(2, 30))}
+    prices = sorted(Decimal(rng.choice([500, 501, 503, 510])) for _ in range(sum(orders.values()) // 100))
+    fills = {f"F{at}": (100, price) for at, price in enumerate(prices[rng.randrange(len(orders)) :])}
+    audit(orders, fills, 100)
+
+
 if __name__ == "__main__":
     generator = random.Random(1)
     audit_a_busy_day(generator)
     for _ in range(100):
         audit_an_awkward_block(generator)
+    for _ in range(30):
+        audit_a_block_with_ties(generator)
