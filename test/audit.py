@@ -1,11 +1,15 @@
 #!/usr/bin/env python3
 """Runs the built program on large and awkward blocks, and audits each report from its text alone."""
+import math
 import os
 import random
 import subprocess
+from bisect import bisect_right
 from collections import Counter
 from decimal import Decimal
 from fractions import Fraction
+from functools import cache
+from itertools import combinations
 
 
 def number(cell):
@@ -91,6 +95,62 @@ def spread(hands):
     return max(averages) - min(averages)
 
 
+def narrowing_exchange(hands):
+    """Finds an exchange of one lot or two that would narrow the spread, or returns None.
+
+    For each two funds, it solves for the amounts that would leave every two averages closer than
+    the spread, if they passed from one fund to the other. Then it looks for lots that differ by one
+    of those amounts. So it doesn't rely on the search's reasons for skipping exchanges.
+    """
+    hands = sorted((hand for hand in hands if hand), key=average)
+    averages, width = [average(hand) for hand in hands], spread(hands)
+
+    @cache
+    def totals(fund, count):
+        hand = hands[fund]
+        if count == 1:
+            return sorted(hand)
+        return sorted({a + b for a in hand for b in hand if a < b or a == b and hand[a] >= 2})
+
+    for a, b in combinations(range(len(hands)), 2):
+        others = averages[:a] + averages[a + 1 : b] + averages[b + 1 :]
+        if others and others[-1] - others[0] >= width:
+            continue
+
+        # If b passes t to a, then a's average rises by t / lots_a, and b's falls by t / lots_b.
+        lots_a, lots_b = hands[a].total(), hands[b].total()
+        gap, scale = averages[b] - averages[a], Fraction(lots_a * lots_b, lots_a + lots_b)
+        ranges = [((gap - width) * scale, (gap + width) * scale)]
+        if others:
+            floor, ceiling = others[-1] - width, others[0] + width
+            ranges.append(((floor - averages[a]) * lots_a, (ceiling - averages[a]) * lots_a))
+            ranges.append(((averages[b] - ceiling) * lots_b, (averages[b] - floor) * lots_b))
+        above = math.floor(max(low for low, _ in ranges))
+        below = math.ceil(min(high for _, high in ranges))
+
+        for count in (1, 2):
+            given = totals(b, count)
+            for taken in totals(a, count):
+                at = bisect_right(given, taken + above)
+                if at < len(given) and given[at] < taken + below:
+                    return f"{count} at {shown(taken)} from {hands[a]} for {shown(given[at])} from {hands[b]}"
+    return None
+
+
+def check_narrowing_exchange(rng):
+    """An audit that never found an exchange would pass too, so this compares it with trying each one."""
+    funds = [[rng.randrange(30) for _ in range(rng.randint(1, 4))] for _ in range(rng.randint(1, 4))]
+    hands = [Counter(prices) for prices in funds]
+    spreads = []
+    for a, b in combinations(range(len(funds)), 2):
+        for count in (1, 2):
+            for given in map(Counter, combinations(funds[a], count)):
+                for taken in map(Counter, combinations(funds[b], count)):
+                    changed = {a: hands[a] - given + taken, b: hands[b] - taken + given}
+                    spreads.append(spread(changed.get(fund, hand) for fund, hand in enumerate(hands)))
+    assert (narrowing_exchange(hands) is not None) == any(new < spread(hands) for new in spreads), funds
+
+
 def shown_average(hand):
     return shown(average(hand)) if hand else "-"
 
@@ -132,6 +192,7 @@ def audit(orders, fills, lot):
 
     assert spreads == [["In", "rotation", shown(spread(before))], ["Now", shown(spread(after))]]
     assert spread(after) <= spread(before)
+    assert (exchange := narrowing_exchange(after)) is None, exchange
     return before, after
 
 
@@ -171,10 +232,37 @@ def audit_a_block_with_ties(rng):
     audit(orders, fills, 100)
 
 
+def audit_a_block_with_many_prices(rng):
+    """Nearly every lot has a price of its own, so the last steps take exchanges of two lots."""
+    orders = {f"fund{at}": rng.randint(5, 40) * 100 for at in range(rng.randint(2, 12))}
+    fills, left = {}, sum(orders.values())
+    while left > 0:
+        shares = min(left, rng.choice([100, 100, 200, 300]))
+        fills[f"F{len(fills)}"] = (shares, Decimal(rng.randint(24_000_000, 26_000_000)).scaleb(-4))
+        left -= shares
+    audit(orders, fills, 100)
+
+
+def audit_the_costliest_block(rng):
+    """The fills cost exactly the most that can be counted, in a few dear shares or many cheap ones."""
+    fills, left = {}, 2**63 - 1
+    for at in range(rng.randint(1, 8)):
+        shares = rng.randint(1, 10 ** rng.choice([0, 1, 9, 15]))
+        price = rng.randint(1, left // 2 // shares)
+        fills[f"F{at}"] = (shares, Decimal(price).scaleb(-4))
+        left -= shares * price
+    fills["last"] = (1, Decimal(left).scaleb(-4))
+    audit(orders_for(fills, rng.randint(2, 6), 1, rng), fills, 1)
+
+
 if __name__ == "__main__":
     generator = random.Random(1)
+    for _ in range(1000):
+        check_narrowing_exchange(generator)
     audit_a_busy_day(generator)
     for _ in range(100):
         audit_an_awkward_block(generator)
     for _ in range(30):
         audit_a_block_with_ties(generator)
+        audit_a_block_with_many_prices(generator)
+        audit_the_costliest_block(generator)
