@@ -50,8 +50,30 @@ spec fn is_as_dealt(portions: [Portion], deal: Deal) -> Bool {
     }
 }
 
+// Rules 1, 2 and 5 of NOTES.md, for numbers that haven't been checked.
+spec fn is_right(deal: Deal, block: Block) -> Bool {
+  deal.quantities.size == block.orders.size
+    and deal.lots.size == block.orders.size
+    and every row in deal.lots {
+      row.size == block.fills.size and every lots in row { lots >= 0 }
+    }
+    and every fund, row in deal.lots {
+      row.sum() == deal.quantities[fund] and deal.quantities[fund] <= block.orders[fund].lots
+    }
+    and every at, fill in block.fills { deal.lots.sum(row => row.get(at) else 0) == fill.lots }
+}
+
 // Has the old module deal out the block.
 pub fn Allocation.by_rotation(block: Block) -> Allocation {
+  // It's asked once, about this block's own orders and fills, in their own order.
+  claim OldModule.deal.calls.size <= 1
+  claim before OldModule.deal(ordered, filled) {
+    ordered == block.orders.map(order => Int(order.lots))
+      and filled == block.fills.map(fill => Int(fill.lots))
+  }
+
+  // The result is that deal, and a right one is never refused.
+  claim every OldModule.deal(_, _) returned deal { succeeds == is_right(deal, block) }
   claim if succeeds { result.block == block }
   claim if succeeds {
     any OldModule.deal(_, _) returned deal { is_as_dealt(result.portions, deal) }
@@ -63,6 +85,7 @@ pub fn Allocation.by_rotation(block: Block) -> Allocation {
 }
 
 pub fn Allocation.checked(block: Block, deal: Deal) -> Allocation {
+  claim succeeds == is_right(deal, block)
   claim if succeeds { result.block == block }
   claim if succeeds { is_as_dealt(result.portions, deal) }
 
