@@ -23,6 +23,15 @@ pub table Problem | message: Str {
 
 // Refuses a block whose total shares or cost wouldn't fit in an Int, so that any part of it fits.
 pub fn Block.new(lot_size: Count, take orders: List<Order>, take fills: List<Fill>) -> Block {
+  claim succeeds
+    == (fills.size > 0
+      and fills.sum(fill => fill.lots) <= orders.sum(order => order.lots)
+      and orders.sum(order => order.lots) * lot_size <= Int.max_value()
+      and fills.sum(fill => fill.lots * lot_size * fill.price.units) <= Int.max_value())
+  claim if succeeds {
+    result.lot_size == lot_size and result.orders == orders and result.fills == fills
+  }
+
   if fills.is_empty() { fail Problem.no_fills }
 
   ordered_lots = orders.sum(order => i128(order.lots))

@@ -61,6 +61,27 @@ fn deal(block: Block) -> Allocation {
 }
 
 fn run(options: Options) {
+  // The report is of the search's result, which started from the old module's deal of the block
+  // that was read. Nothing else is printed.
+  claim before Allocation.by_rotation(block) {
+    last read_block(_) returned found and found == block
+  }
+
+  claim before search.narrow(start) {
+    last Allocation.by_rotation(_) returned dealt and dealt == start
+  }
+
+  claim before report.text(narrowing) {
+    last search.narrow(_) returned found and found == narrowing
+  }
+
+  claim before io.write_stdout(output) {
+    last report.text(_) returned text and text.bytes == output
+  }
+
+  claim if succeeds { io.write_stdout returned _ }
+  claim never uses Stdout except [io.write_stdout]
+
   narrowing = search.narrow(deal(read_block(options)))
   io.write_stdout(report.text(narrowing)) catch e {
     fail Failure { fault: :output_lost, message: "the report is incomplete: {e}" }

@@ -66,6 +66,17 @@ test "a wrong deal from Python stops the run" {
   expect deal(block) fails Failure { fault: :old_module, .. }
 }
 
+test "if Python deals wrongly or fails, the exit code is 4, and nothing is printed" with scenarios {
+  with_tool(() => {
+    OldModule.deal.answer_next(Deal { quantities: [], lots: [] })
+    expect run_command("orders fills")
+      == refusal(4, "the old module's deal is wrong: it doesn't list each fund and each fill once")
+
+    OldModule.deal.answer_next(glue.LibraryError { message: "MemoryError" })
+    expect run_command("orders fills") == refusal(4, "the old module failed: MemoryError")
+  })
+}
+
 test "a damaged file is either shared out or refused" (position: u8, new_byte: u8) with scenarios {
   var fills = copy example_fills.bytes
   fills[Int(position) % fills.size] = new_byte
