@@ -24,6 +24,17 @@ pub type Allocation { pub readonly block: Block, pub readonly portions: List<Por
   claim every portion in @portions { portion.cost.units == bill(@block, portion.lots) }
   claim @portions.sum(portion => portion.cost.units) == total_cost(@block)
 
+// A fund with these lots can give up `times` lots of this fill.
+pub spec fn can_give(lots: [Lots], fill: Int, times: Int) -> Bool {
+  0 <= fill < lots.size and lots[fill] >= times
+}
+
+// The same for a lot of each of two fills, which may be the same fill.
+pub spec fn can_give_two(lots: [Lots], first: Int, second: Int, times: Int) -> Bool {
+  can_give(lots, first, times)
+    and can_give(lots, second, if first == second { 2 * times } else { times })
+}
+
 spec fn lots_from(portion: Portion, fill: Int) -> Int { portion.lots.get(fill) else 0 }
 
 spec fn handed_out(portions: [Portion], fill: Int) -> Int {
@@ -146,10 +157,27 @@ pub fn Swap.transfer(self, block: Block, times: Lots) -> Yen {
   block.cost_of(@given, times) - block.cost_of(@taken, times)
 }
 
-// Panics unless both funds have the lots.
+// A fund's lots once it has given up `times` lots of one fill, and taken as many of another.
+pub spec fn is_traded(after: [Lots], before: [Lots], given: Int, taken: Int, times: Int) -> Bool {
+  after.size == before.size and every fill in 0..before.size {
+    after[fill]
+      == before[fill]
+        + (if fill == taken { times } else { 0 })
+        - (if fill == given { times } else { 0 })
+  }
+}
+
 pub fn Allocation.swap(edit self, from: Size, to: Size, swap: Swap, times: Lots) {
   require from != to
+  proved require from < @portions.size and can_give(@portions[from].lots, swap.given, times)
+  proved require to < @portions.size and can_give(@portions[to].lots, swap.taken, times)
   claim @block == old @block
+  claim is_traded(@portions[from].lots, old @portions[from].lots, swap.given, swap.taken, times)
+  claim is_traded(@portions[to].lots, old @portions[to].lots, swap.taken, swap.given, times)
+  claim every fund, portion in @portions {
+    fund == from or fund == to or portion == (old @portions)[fund]
+  }
+
   claim @purchases() == old transferred(@purchases(), from, to, swap.transfer(@block, times))
 
   @portions[from].trade(@block, swap.given, swap.taken, times)
@@ -161,12 +189,7 @@ fn Portion.trade(edit self, block: Block, given: Size, taken: Size, lots: Lots) 
   claim @lots.sum() == old @lots.sum()
   claim @cost.units == old @cost.units + lots * (lot_cost(block, taken) - lot_cost(block, given))
   claim bill(block, @lots) - @cost.units == old (bill(block, @lots) - @cost.units)
-  claim every fill in 0..@lots.size {
-    @lots[fill]
-      == (old @lots)[fill]
-        + (if fill == taken { lots } else { 0 })
-        - (if fill == given { lots } else { 0 })
-  }
+  claim is_traded(@lots, old @lots, given, taken, lots)
 
   @lots[given] -= lots
   @cost -= block.cost_of(given, lots)

@@ -13,6 +13,8 @@ pub type Block {
   pub readonly orders: List<Order>,
   pub readonly fills: List<Fill>,
 }
+  claim @fills.size > 0
+  claim every fill in @fills { fill.price.units * @lot_size <= Int.max_value() }
 
 pub table Problem | message: Str {
   no_fills        | "there are no fills to share out"

@@ -1,6 +1,6 @@
 // An allocation that's being improved, beside the one that it started from. The search may propose
 // any exchange, but only this module can make one, so the claims here don't depend on the search.
-import ./allocation { Allocation, Swap }
+import ./allocation { Allocation, Portion, Swap, can_give, can_give_two }
 import ./block { Count, Yen }
 import ./spread { Spread, is_no_wider, is_spread_of, transferred }
 
@@ -32,15 +32,38 @@ pub fn Narrowing.new(start: Allocation) -> Narrowing {
 pub data Exchange { from: Size, to: Size, first: Swap, second: Swap? = none, times: Count = 1 }
   where from != to
 
-pub fn Exchange.swaps(self) -> List<Swap> {
-  if @second is some(second) { [@first, second] } else { [@first] }
+// Both funds have the lots that they're to give up.
+pub spec fn Exchange.is_possible(self, portions: [Portion]) -> Bool {
+  @from < portions.size
+    and @to < portions.size
+    and if @second is some(second) {
+      can_give_two(portions[@from].lots, @first.given, second.given, @times)
+        and can_give_two(portions[@to].lots, @first.taken, second.taken, @times)
+    } else {
+      can_give(portions[@from].lots, @first.given, @times)
+        and can_give(portions[@to].lots, @first.taken, @times)
+    }
+}
+
+pub spec fn Exchange.touches(self, fill: Int) -> Bool {
+  fill == @first.given
+    or fill == @first.taken
+    or @second is some(second) and (fill == second.given or fill == second.taken)
 }
 
 // Makes the exchange if it narrows the spread. It also makes one that leaves the spread as it is
 // and brings the two funds' averages closer, since several funds may share the worst average, and
 // then no single exchange can narrow anything.
 pub fn Narrowing.try_exchange(edit self, exchange: Exchange) -> Bool {
+  proved require exchange.is_possible(@after.portions)
   claim @before == old @before
+  claim every fund, portion in @after.portions {
+    every fill, lots in portion.lots {
+      (fund == exchange.from or fund == exchange.to) and exchange.touches(fill)
+        or lots == (old @after).portions[fund].lots[fill]
+    }
+  }
+
   claim is_no_wider(@spread_after, old @spread_after)
   claim if not result { self == old self }
 

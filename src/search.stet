@@ -8,10 +8,17 @@
 // variance of the averages, so no allocation comes up twice.
 import ./allocation { Allocation, Lots, Portion, Swap }
 import ./block { Count }
-import ./hand { Hand }
+import ./hand { Hand, is_rising }
 import ./narrowing { Exchange, Narrowing }
 
 type Kind = one_lot | two_lots
+
+// Each fund's hand is an index of just the lots that the fund has now.
+spec fn are_hands_of(hands: [Hand], allocation: Allocation) -> Bool {
+  hands.size == allocation.portions.size and every fund, hand in hands {
+    hand.block == allocation.block and hand.lots == allocation.portions[fund].lots
+  }
+}
 
 pub fn narrow(start: Allocation) -> Narrowing {
   claim result.before == start
@@ -22,12 +29,17 @@ pub fn narrow(start: Allocation) -> Narrowing {
   // Exchanges of two lots take far longer to find, so they wait until no single lot helps, and are
   // only tried where they could narrow the spread.
   while sweep(edit narrowing, edit hands, :one_lot)
-    or sweep(edit narrowing, edit hands, :two_lots) {}
+      or sweep(edit narrowing, edit hands, :two_lots) {
+    invariant are_hands_of(hands, narrowing.after)
+  }
+
   narrowing
 }
 
 // Evens out each pair of funds in turn, and returns whether it made any exchange.
 fn sweep(edit narrowing: Narrowing, edit hands: [Hand], kind: Kind) -> Bool {
+  proved require are_hands_of(hands, narrowing.after)
+  claim are_hands_of(hands, narrowing.after)
   claim narrowing.before == old narrowing.before
 
   var has_changed = false
@@ -48,6 +60,8 @@ fn improve_pair(
   b: Size,
   kind: Kind,
 ) -> Bool {
+  proved require are_hands_of(hands, narrowing.after) and b < a < hands.size
+  claim are_hands_of(hands, narrowing.after)
   claim narrowing.before == old narrowing.before
 
   if kind is :two_lots and not narrowing.is_at_an_end(a) and not narrowing.is_at_an_end(b) {
@@ -59,31 +73,52 @@ fn improve_pair(
   (from, to) = if is_a_cheaper { (b, a) } else { (a, b) }
   ideal = ideal_transfer(portions[from], portions[to]) else return false
   proposal = match kind {
-    :one_lot => propose_one_lot(portions, hands, from, to, ideal)
-    :two_lots => propose_two_lots(portions, edit hands, from, to, ideal)
+    :one_lot => propose_one_lot(narrowing.after, hands, from, to, ideal)
+    :two_lots => propose_two_lots(narrowing.after, edit hands, from, to, ideal)
   }
 
   exchange = proposal else return false
   if not narrowing.try_exchange(exchange) { return false }
 
-  for fund in [from, to] {
-    for swap in exchange.swaps() {
-      for fill in [swap.given, swap.taken] {
-        hands[fund].update(narrowing.after.block, narrowing.after.portions[fund].lots, fill)
-      }
-    }
-  }
-
+  update_hand(edit hands[from], narrowing.after, from, exchange)
+  update_hand(edit hands[to], narrowing.after, to, exchange)
   true
 }
 
+// Brings a fund's hand up to date, after the fund has made this exchange.
+fn update_hand(edit hand: Hand, allocation: Allocation, fund: Size, exchange: Exchange) {
+  proved require fund < allocation.portions.size and hand.block == allocation.block
+  proved require every fill: Size {
+    if exchange.touches(fill) { fill < hand.lots.size }
+  }
+
+  proved require every fill, lots in allocation.portions[fund].lots {
+    exchange.touches(fill) or hand.lots[fill] == lots
+  }
+
+  claim hand.block == allocation.block and hand.lots == allocation.portions[fund].lots
+
+  lots = allocation.portions[fund].lots
+  hand.update(allocation.block, lots, exchange.first.given)
+  hand.update(allocation.block, lots, exchange.first.taken)
+  if exchange.second is some(second) {
+    hand.update(allocation.block, lots, second.given)
+    hand.update(allocation.block, lots, second.taken)
+  }
+}
+
 fn propose_one_lot(
-  portions: [Portion],
+  allocation: Allocation,
   hands: [Hand],
   from: Size,
   to: Size,
   ideal: Int,
 ) -> Exchange? {
+  proved require are_hands_of(hands, allocation)
+  proved require from < hands.size and to < hands.size and from != to and ideal >= 0
+  claim if result is some(exchange) { exchange.is_possible(allocation.portions) }
+
+  portions = allocation.portions
   (given, taken) = try nearest_difference(hands[from].costs, hands[to].costs, ideal)
   first = Swap { given: hands[from].fill_costing(given), taken: hands[to].fill_costing(taken) }
   available = min(portions[from].lots[first.given], portions[to].lots[first.taken])
@@ -91,14 +126,19 @@ fn propose_one_lot(
 }
 
 fn propose_two_lots(
-  portions: [Portion],
+  allocation: Allocation,
   edit hands: [Hand],
   from: Size,
   to: Size,
   ideal: Int,
 ) -> Exchange? {
-  from_lots = portions[from].lots
-  to_lots = portions[to].lots
+  proved require are_hands_of(hands, allocation)
+  proved require from < hands.size and to < hands.size and from != to and ideal >= 0
+  claim if result is some(exchange) { exchange.is_possible(allocation.portions) }
+  claim are_hands_of(hands, allocation)
+
+  from_lots = allocation.portions[from].lots
+  to_lots = allocation.portions[to].lots
   hands[from].index_pairs(from_lots)
   hands[to].index_pairs(to_lots)
 
@@ -137,8 +177,14 @@ fn ideal_transfer(dearer: Portion, cheaper: Portion) -> Int? {
 // as near to `ideal` as it can be without passing it. If each such pair passes it, it picks the one
 // that does so by the least.
 fn nearest_difference(given: [Int], taken: [Int], ideal: Int) -> (Int, Int)? {
+  proved require ideal >= 0 and is_rising(given) and is_rising(taken)
+  claim if result is some((high, low)) { given.has(high) and taken.has(low) and high > low }
+
   var under: (Int, Int)? = none, over: (Int, Int)? = none, at = 0
-  for high in given {
+  for done, high in given {
+    invariant 0 <= at <= taken.size
+    invariant at == 0 or done > 0 and given[done - 1] - taken[at - 1] > ideal
+
     while at < taken.size and high - taken[at] > ideal { at += 1 }
     if taken.get(at) is some(low) and high - low > (under.map(difference) else 0) {
       under = (high, low)
