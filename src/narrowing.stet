@@ -1,8 +1,14 @@
 // An allocation that's being improved, beside the one that it started from. The search may propose
 // any exchange, but only this module can make one, so the claims here don't depend on the search.
+part proofs/narrowing
+
 import ./allocation { Allocation, Portion, Swap, can_give, can_give_two }
-import ./block { Count, Yen }
-import ./spread { Spread, is_no_wider, is_spread_of, transferred }
+import ./block { Block, Count, Yen, lot_cost }
+import ./fraction { Fraction, gap_shrinks, order_is_transitive }
+import ./spread {
+  Purchase, Spread, costs_no_more_per_lot, denominator, is_no_wider, is_spread_of, numerator,
+  transferred,
+}
 
 pub type Narrowing {
   pub readonly before: Allocation,
@@ -51,6 +57,68 @@ pub spec fn Exchange.touches(self, fill: Int) -> Bool {
     or @second is some(second) and (fill == second.given or fill == second.taken)
 }
 
+// The cost that passes from `from` to `to`.
+pub spec fn Exchange.transfer(self, block: Block) -> Int {
+  first = lot_cost(block, @first.given) - lot_cost(block, @first.taken)
+  second = if @second is some(swap) {
+    lot_cost(block, swap.given) - lot_cost(block, swap.taken)
+  } else {
+    0
+  }
+
+  @times * (first + second)
+}
+
+pub spec fn Narrowing.has_lots(self, fund: Int) -> Bool {
+  0 <= fund < @after.portions.size and @after.portions[fund].quantity > 0
+}
+
+pub spec fn Narrowing.can_trade(self, from: Int, to: Int) -> Bool {
+  from != to and @has_lots(from) and @has_lots(to)
+}
+
+// What a fund would pay for each lot, once `transfer` had passed from one fund to another.
+pub spec fn Narrowing.average_after(
+  self,
+  fund: Int,
+  from: Int,
+  to: Int,
+  transfer: Int,
+) -> Fraction {
+  portion = @after.portions.get(fund) else return Fraction { top: 0, bottom: 0 }
+  change = if fund == from { -transfer } else if fund == to { transfer } else { 0 }
+  Fraction { top: portion.cost.units + change, bottom: portion.quantity }
+}
+
+pub spec fn Narrowing.are_closer_than_spread(self, high: Fraction, low: Fraction) -> Bool {
+  width = Fraction { top: numerator(@spread_after), bottom: denominator(@spread_after) }
+  not width.is_at_most(high.minus(low))
+}
+
+// The transfer would leave every two funds' averages closer than the best and the worst are now.
+pub spec fn Narrowing.is_narrowed_by(self, from: Int, to: Int, transfer: Int) -> Bool {
+  every a in 0..@after.portions.size {
+    every b in 0..@after.portions.size {
+      if @has_lots(a) and @has_lots(b) {
+        @are_closer_than_spread(
+          @average_after(a, from, to, transfer),
+          @average_after(b, from, to, transfer),
+        )
+      }
+    }
+  }
+}
+
+// After the transfer, `from` would still pay at least as much for each lot as `to`.
+pub spec fn Narrowing.stays_dearer(self, from: Int, to: Int, transfer: Int) -> Bool {
+  @average_after(to, from, to, transfer).is_at_most(@average_after(from, from, to, transfer))
+}
+
+// The transfer moves two funds' averages toward each other, and not past each other.
+pub spec fn Narrowing.is_evened_out_by(self, from: Int, to: Int, transfer: Int) -> Bool {
+  transfer > 0 and @stays_dearer(from, to, transfer)
+}
+
 // Makes the exchange if it narrows the spread. It also makes one that leaves the spread as it is
 // and brings the two funds' averages closer, since several funds may share the worst average, and
 // then no single exchange can narrow anything.
@@ -67,6 +135,12 @@ pub fn Narrowing.try_exchange(edit self, exchange: Exchange) -> Bool {
   claim is_no_wider(@spread_after, old @spread_after)
   claim if not result { self == old self }
 
+  // It never refuses an exchange that narrows the spread, or that evens out its two funds.
+  claim if not result {
+    not @is_narrowed_by(exchange.from, exchange.to, exchange.transfer(@after.block))
+      and not @is_evened_out_by(exchange.from, exchange.to, exchange.transfer(@after.block))
+  }
+
   Exchange { from, to, first, second, times } = exchange
   var transfer = first.transfer(@after.block, times)
   if second is some(swap) { transfer += swap.transfer(@after.block, times) }
@@ -81,6 +155,9 @@ pub fn Narrowing.try_exchange(edit self, exchange: Exchange) -> Bool {
 // The spread once this cost has passed between two funds, or none if that's no improvement.
 fn Narrowing.improved_spread(self, from: Size, to: Size, transfer: Yen) -> Spread? {
   require from != to
+  proved require @can_trade(from, to)
+  claim if @is_narrowed_by(from, to, transfer.units) { result is not none }
+  claim if @is_evened_out_by(from, to, transfer.units) { result is not none }
   claim if result is some(spread) {
     is_no_wider(spread, @spread_after)
       and is_spread_of(spread, transferred(@after.purchases(), from, to, transfer))
@@ -89,14 +166,35 @@ fn Narrowing.improved_spread(self, from: Size, to: Size, transfer: Yen) -> Sprea
   pair = [@after.portions[from].purchase(), @after.portions[to].purchase()]
   new_pair = transferred(pair, 0, 1, transfer)
   is_closer = Spread.of(new_pair).is_narrower_than(Spread.of(pair))
+  spec evens_out = @is_evened_out_by(from, to, transfer.units)
+  prove if evens_out {
+    is_closer and is_inside(new_pair[0], @spread_after) and is_inside(new_pair[1], @spread_after)
+  } by {
+    prove is_evened_out(pair, new_pair)
+    evened_pair_is_closer(pair, new_pair, Spread.of(pair), Spread.of(new_pair))
+    prove pair[0] == @after.purchases()[from] and pair[1] == @after.purchases()[to]
+    evened_pair_stays_inside(pair, new_pair, @spread_after)
+  }
 
   // Most exchanges leave both ends of the spread alone, so they needn't look at the other funds.
   if not @is_at_an_end(from) and not @is_at_an_end(to) {
+    proof ends_have_to_move(self, from, to, transfer.units)
     stays_inside = @spread_after.covers(new_pair[0]) and @spread_after.covers(new_pair[1])
     return if is_closer and stays_inside { @spread_after } else { none }
   }
 
-  spread = Spread.of(transferred(@after.purchases(), from, to, transfer))
+  purchases = transferred(@after.purchases(), from, to, transfer)
+  spread = Spread.of(purchases)
+  proof new_spread_is_narrower(self, from, to, transfer.units, purchases, spread)
+  prove if evens_out { is_no_wider(spread, @spread_after) } by {
+    prove purchases[from] == new_pair[0] and purchases[to] == new_pair[1]
+    prove every purchase in purchases {
+      if purchase.lots > 0 { is_inside(purchase, @spread_after) }
+    }
+
+    inner_spread_is_no_wider(spread, @spread_after)
+  }
+
   if @spread_after.is_narrower_than(spread) { return none }
   if is_closer or spread.is_narrower_than(@spread_after) { spread } else { none }
 }

@@ -1,0 +1,109 @@
+// How the spread depends on the cost that passes between two funds.
+part of narrowing
+
+// The spread stays at least as wide if the funds at its ends keep their costs.
+pub proof fn ends_have_to_move(narrowing: Narrowing, from: Int, to: Int, transfer: Int) {
+  require narrowing.can_trade(from, to)
+  require transfer == 0 or not narrowing.is_at_an_end(from) and not narrowing.is_at_an_end(to)
+  claim not narrowing.is_narrowed_by(from, to, transfer)
+
+  purchases = narrowing.after.purchases()
+  if purchases.find(narrowing.spread_after.best) is some(best)
+      and purchases.find(narrowing.spread_after.worst) is some(worst) {
+    prove not narrowing.are_closer_than_spread(
+      narrowing.average_after(worst, from, to, transfer),
+      narrowing.average_after(best, from, to, transfer),
+    )
+  }
+}
+
+// `purchases` are the funds' figures after the transfer.
+spec fn are_purchases_after(
+  purchases: [Purchase],
+  narrowing: Narrowing,
+  from: Int,
+  to: Int,
+  transfer: Int,
+) -> Bool {
+  purchases.size == narrowing.after.portions.size and every fund, purchase in purchases {
+    average(purchase) == narrowing.average_after(fund, from, to, transfer)
+  }
+}
+
+spec fn average(purchase: Purchase) -> Fraction {
+  Fraction { top: purchase.cost.units, bottom: purchase.lots }
+}
+
+// `is_narrowed_by` is about every two funds, so it covers the new best and worst.
+proof fn new_spread_is_narrower(
+  narrowing: Narrowing,
+  from: Int,
+  to: Int,
+  transfer: Int,
+  purchases: [Purchase],
+  spread: Spread,
+) {
+  require are_purchases_after(purchases, narrowing, from, to, transfer),
+    is_spread_of(spread, purchases)
+  claim if narrowing.is_narrowed_by(from, to, transfer) {
+    not is_no_wider(narrowing.spread_after, spread)
+  }
+
+  if narrowing.is_narrowed_by(from, to, transfer)
+      and purchases.find(spread.best) is some(best)
+      and purchases.find(spread.worst) is some(worst) {
+    prove narrowing.average_after(best, from, to, transfer) == average(spread.best)
+    prove narrowing.average_after(worst, from, to, transfer) == average(spread.worst)
+    prove narrowing.are_closer_than_spread(average(spread.worst), average(spread.best))
+  }
+}
+
+// Some cost has passed from the first fund of the pair to the second, which still pays no more.
+spec fn is_evened_out(pair: [Purchase], new_pair: [Purchase]) -> Bool {
+  pair.size == 2
+    and new_pair.size == 2
+    and new_pair[0].lots == pair[0].lots > 0
+    and new_pair[1].lots == pair[1].lots > 0
+    and new_pair[0].cost.units < pair[0].cost.units
+    and new_pair[1].cost.units > pair[1].cost.units
+    and costs_no_more_per_lot(new_pair[1], new_pair[0])
+}
+
+proof fn evened_pair_is_closer(
+  pair: [Purchase],
+  new_pair: [Purchase],
+  gap: Spread,
+  new_gap: Spread,
+) {
+  require is_evened_out(pair, new_pair), is_spread_of(gap, pair), is_spread_of(new_gap, new_pair)
+  claim not is_no_wider(gap, new_gap)
+
+  prove not costs_no_more_per_lot(pair[0], pair[1])
+  prove gap.best == pair[1] and gap.worst == pair[0]
+
+  excess = new_pair[0].cost.units * pair[1].lots - new_pair[1].cost.units * pair[0].lots
+  prove 0 <= excess < numerator(gap)
+  prove numerator(new_gap) == 0
+    or numerator(new_gap) == excess and denominator(new_gap) == denominator(gap)
+}
+
+spec fn is_inside(purchase: Purchase, spread: Spread) -> Bool {
+  costs_no_more_per_lot(spread.best, purchase) and costs_no_more_per_lot(purchase, spread.worst)
+}
+
+proof fn evened_pair_stays_inside(pair: [Purchase], new_pair: [Purchase], spread: Spread) {
+  require is_evened_out(pair, new_pair), is_inside(pair[0], spread), is_inside(pair[1], spread)
+  claim is_inside(new_pair[0], spread) and is_inside(new_pair[1], spread)
+
+  order_is_transitive(average(spread.best), average(pair[1]), average(new_pair[1]))
+  order_is_transitive(average(spread.best), average(new_pair[1]), average(new_pair[0]))
+  order_is_transitive(average(new_pair[0]), average(pair[0]), average(spread.worst))
+  order_is_transitive(average(new_pair[1]), average(new_pair[0]), average(spread.worst))
+}
+
+proof fn inner_spread_is_no_wider(inner: Spread, outer: Spread) {
+  require is_inside(inner.best, outer), is_inside(inner.worst, outer)
+  claim is_no_wider(inner, outer)
+
+  gap_shrinks(average(outer.worst), average(outer.best), average(inner.worst), average(inner.best))
+}
