@@ -6,10 +6,15 @@
 //
 // The search ends because each exchange either narrows the spread, or keeps it and lowers the
 // variance of the averages, so no allocation comes up twice.
+part proofs/search
+
 import ./allocation { Allocation, Lots, Portion, Swap }
-import ./block { Count }
-import ./hand { Hand, is_rising }
-import ./narrowing { Exchange, Narrowing }
+import ./block { Count, lot_cost }
+import ./hand { Hand, are_pair_costs, is_rising }
+import ./narrowing {
+  Exchange, Narrowing, direction_is_ignored, ends_have_to_move, further_is_no_better,
+  wrong_way_is_no_better,
+}
 
 type Kind = one_lot | two_lots
 
@@ -20,8 +25,64 @@ spec fn are_hands_of(hands: [Hand], allocation: Allocation) -> Bool {
   }
 }
 
+// An exchange of this kind that these two funds could make, once.
+spec fn is_candidate(
+  exchange: Exchange,
+  allocation: Allocation,
+  from: Int,
+  to: Int,
+  kind: Kind,
+) -> Bool {
+  exchange.from == from
+    and exchange.to == to
+    and exchange.times == 1
+    and (exchange.second is none) == (kind is :one_lot)
+    and exchange.is_possible(allocation.portions)
+}
+
+// No exchange of this kind between these two funds would narrow the spread.
+spec fn is_settled(narrowing: Narrowing, from: Int, to: Int, kind: Kind) -> Bool {
+  every rival: Exchange {
+    if is_candidate(rival, narrowing.after, from, to, kind) {
+      not narrowing.is_narrowed_by(from, to, rival.transfer(narrowing.after.block))
+    }
+  }
+}
+
+// The same holds of every two of the first `count` funds.
+spec fn are_settled(narrowing: Narrowing, count: Int, kind: Kind) -> Bool {
+  every a in 0..count {
+    every b in 0..a { is_settled(narrowing, a, b, kind) }
+  }
+}
+
+// If any exchange would pass cost to the cheaper fund, so does the one that's proposed. It only
+// passes the ideal if all of them do, and then by the least.
+spec fn is_best_proposal(
+  proposal: Exchange?,
+  allocation: Allocation,
+  from: Int,
+  to: Int,
+  kind: Kind,
+  ideal: Int,
+) -> Bool {
+  every rival: Exchange {
+    if is_candidate(rival, allocation, from, to, kind) and rival.transfer(allocation.block) > 0 {
+      proposal is some(exchange)
+        and 0 < exchange.transfer(allocation.block) <= max(ideal, rival.transfer(allocation.block))
+    }
+  }
+}
+
 pub fn narrow(start: Allocation) -> Narrowing {
   claim result.before == start
+
+  // No exchange of one lot or two is left that would narrow the spread.
+  claim every exchange: Exchange {
+    if exchange.times == 1 and exchange.is_possible(result.after.portions) {
+      not result.is_narrowed_by(exchange.from, exchange.to, exchange.transfer(result.after.block))
+    }
+  }
 
   var narrowing = Narrowing.new(start)
   var hands = start.portions.map(portion => Hand.new(start.block, portion.lots))
@@ -33,6 +94,7 @@ pub fn narrow(start: Allocation) -> Narrowing {
     invariant are_hands_of(hands, narrowing.after)
   }
 
+  proof nothing_is_left(narrowing)
   narrowing
 }
 
@@ -41,10 +103,19 @@ fn sweep(edit narrowing: Narrowing, edit hands: [Hand], kind: Kind) -> Bool {
   proved require are_hands_of(hands, narrowing.after)
   claim are_hands_of(hands, narrowing.after)
   claim narrowing.before == old narrowing.before
+  claim result or narrowing == old narrowing and are_settled(narrowing, hands.size, kind)
 
+  spec start = narrowing
   var has_changed = false
   for a in 0..hands.size {
+    invariant has_changed or narrowing == start and are_settled(start, a, kind)
+
     for b in 0..a {
+      invariant has_changed
+        or narrowing == start
+          and are_settled(start, a, kind)
+          and every done in 0..b { is_settled(start, a, done, kind) }
+
       while improve_pair(edit narrowing, edit hands, a, b, kind) { has_changed = true }
     }
   }
@@ -63,22 +134,44 @@ fn improve_pair(
   proved require are_hands_of(hands, narrowing.after) and b < a < hands.size
   claim are_hands_of(hands, narrowing.after)
   claim narrowing.before == old narrowing.before
+  claim result or narrowing == old narrowing
+  claim result or is_settled(narrowing, a, b, kind)
 
   if kind is :two_lots and not narrowing.is_at_an_end(a) and not narrowing.is_at_an_end(b) {
+    proof middle_pair_is_settled(narrowing, a, b, kind)
     return false
   }
 
   portions = narrowing.after.portions
   is_a_cheaper = portions[a].purchase().is_cheaper_than(portions[b].purchase())
   (from, to) = if is_a_cheaper { (b, a) } else { (a, b) }
-  ideal = ideal_transfer(portions[from], portions[to]) else return false
+  ideal = ideal_transfer(portions[from], portions[to]) else {
+    proof even_pair_is_settled(narrowing, a, b, kind)
+    return false
+  }
+
   proposal = match kind {
     :one_lot => propose_one_lot(narrowing.after, hands, from, to, ideal)
     :two_lots => propose_two_lots(narrowing.after, edit hands, from, to, ideal)
   }
 
-  exchange = proposal else return false
-  if not narrowing.try_exchange(exchange) { return false }
+  exchange = proposal else {
+    proof {
+      refused_pair_is_settled(narrowing, from, to, kind, ideal, none)
+      settled_both_ways(narrowing, from, to, kind)
+    }
+
+    return false
+  }
+
+  if not narrowing.try_exchange(exchange) {
+    proof {
+      refused_pair_is_settled(narrowing, from, to, kind, ideal, exchange)
+      settled_both_ways(narrowing, from, to, kind)
+    }
+
+    return false
+  }
 
   update_hand(edit hands[from], narrowing.after, from, exchange)
   update_hand(edit hands[to], narrowing.after, to, exchange)
@@ -116,7 +209,11 @@ fn propose_one_lot(
 ) -> Exchange? {
   proved require are_hands_of(hands, allocation)
   proved require from < hands.size and to < hands.size and from != to and ideal >= 0
-  claim if result is some(exchange) { exchange.is_possible(allocation.portions) }
+  claim if result is some(exchange) {
+    exchange.from == from and exchange.to == to and exchange.is_possible(allocation.portions)
+  }
+
+  claim is_best_proposal(result, allocation, from, to, :one_lot, ideal)
 
   portions = allocation.portions
   (given, taken) = try nearest_difference(hands[from].costs, hands[to].costs, ideal)
@@ -134,7 +231,11 @@ fn propose_two_lots(
 ) -> Exchange? {
   proved require are_hands_of(hands, allocation)
   proved require from < hands.size and to < hands.size and from != to and ideal >= 0
-  claim if result is some(exchange) { exchange.is_possible(allocation.portions) }
+  claim if result is some(exchange) {
+    exchange.from == from and exchange.to == to and exchange.is_possible(allocation.portions)
+  }
+
+  claim is_best_proposal(result, allocation, from, to, :two_lots, ideal)
   claim are_hands_of(hands, allocation)
 
   from_lots = allocation.portions[from].lots
@@ -142,17 +243,24 @@ fn propose_two_lots(
   hands[from].index_pairs(from_lots)
   hands[to].index_pairs(to_lots)
 
-  (given, taken) = try nearest_difference(hands[from].pair_costs(), hands[to].pair_costs(), ideal)
+  (from_costs, to_costs) = (hands[from].pair_costs(), hands[to].pair_costs())
+  nearest = nearest_difference(from_costs, to_costs, ideal)
+  proof pair_costs_cover_rivals(allocation, from, to, ideal, from_costs, to_costs, nearest)
+  (given, taken) = try nearest
   given_fills = hands[from].pair_costing(from_lots, given)
   taken_fills = hands[to].pair_costing(to_lots, taken)
   available = min(pairs_held(from_lots, given_fills), pairs_held(to_lots, taken_fills))
-  Exchange {
+  exchange = Exchange {
     from,
     to,
     first: Swap { given: given_fills.0, taken: taken_fills.0 },
     second: Swap { given: given_fills.1, taken: taken_fills.1 },
     times: repeats(given - taken, ideal, available),
   }
+
+  prove exchange.transfer(allocation.block) == exchange.times * (given - taken)
+  prove 0 < exchange.transfer(allocation.block) <= max(ideal, given - taken)
+  exchange
 }
 
 fn pairs_held(lots: [Lots], fills: (Size, Size)) -> Int {
@@ -163,14 +271,35 @@ fn pairs_held(lots: [Lots], fills: (Size, Size)) -> Int {
 // An exchange is repeated for as long as it doesn't pass the ideal, so that the time that the
 // search takes doesn't grow with the number of lots.
 fn repeats(transfer: Int, ideal: Int, available: Int) -> Count {
+  proved require transfer > 0 and ideal >= 0 and available >= 1
+  claim result <= available and transfer <= result * transfer <= max(ideal, transfer)
+
   min(max(ideal / transfer, 1), available)
 }
 
 // The cost that would make two funds' averages equal, rounded down. It's none if they already are,
 // or if one of the funds has no lots.
 fn ideal_transfer(dearer: Portion, cheaper: Portion) -> Int? {
+  claim if result is some(ideal) {
+    is_ideal(ideal, dearer, cheaper)
+  } else {
+    excess_cost(dearer, cheaper) <= 0
+  }
+
   excess = i128(dearer.cost.units) * cheaper.quantity - i128(cheaper.cost.units) * dearer.quantity
   if excess <= 0 { none } else { Int(excess / (dearer.quantity + cheaper.quantity)) }
+}
+
+// If any difference is positive, one is found. It only passes the ideal if all do, and by the
+// least.
+spec fn is_near_enough(found: (Int, Int)?, given: [Int], taken: [Int], ideal: Int) -> Bool {
+  every high in given {
+    every low in taken {
+      if high > low {
+        found is some(pair) and pair.0 - pair.1 <= max(ideal, high - low)
+      }
+    }
+  }
 }
 
 // Picks an item from each of two sorted lists, so that the first less the second is positive, and
@@ -178,12 +307,22 @@ fn ideal_transfer(dearer: Portion, cheaper: Portion) -> Int? {
 // that does so by the least.
 fn nearest_difference(given: [Int], taken: [Int], ideal: Int) -> (Int, Int)? {
   proved require ideal >= 0 and is_rising(given) and is_rising(taken)
+  proved require every low in taken { low > 0 }
   claim if result is some((high, low)) { given.has(high) and taken.has(low) and high > low }
+  claim is_near_enough(result, given, taken, ideal)
 
   var under: (Int, Int)? = none, over: (Int, Int)? = none, at = 0
   for done, high in given {
     invariant 0 <= at <= taken.size
     invariant at == 0 or done > 0 and given[done - 1] - taken[at - 1] > ideal
+    invariant if under is some(pair) { 0 < pair.0 - pair.1 <= ideal }
+    invariant every i in 0..done {
+      every low in taken {
+        if given[i] > low {
+          under is not none or over is some(pair) and pair.0 - pair.1 <= given[i] - low
+        }
+      }
+    }
 
     while at < taken.size and high - taken[at] > ideal { at += 1 }
     if taken.get(at) is some(low) and high - low > (under.map(difference) else 0) {

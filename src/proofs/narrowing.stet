@@ -107,3 +107,152 @@ proof fn inner_spread_is_no_wider(inner: Spread, outer: Spread) {
 
   gap_shrinks(average(outer.worst), average(outer.best), average(inner.worst), average(inner.best))
 }
+
+spec fn is_between(x: Fraction, low: Fraction, high: Fraction) -> Bool {
+  low.is_at_most(x) and x.is_at_most(high)
+}
+
+// If a transfer narrows the spread, so does any that leaves its two funds between where the first
+// would put them. `high` is the one of them that the first leaves dearer, and `low` is the other.
+proof fn inner_transfer_narrows(
+  narrowing: Narrowing,
+  from: Int,
+  to: Int,
+  outer: Int,
+  inner: Int,
+  high: Int,
+  low: Int,
+) {
+  require narrowing.can_trade(from, to), narrowing.has_lots(high), narrowing.has_lots(low)
+  require narrowing.is_narrowed_by(from, to, outer)
+  require is_between(
+    narrowing.average_after(from, from, to, inner),
+    narrowing.average_after(low, from, to, outer),
+    narrowing.average_after(high, from, to, outer),
+  )
+  require is_between(
+    narrowing.average_after(to, from, to, inner),
+    narrowing.average_after(low, from, to, outer),
+    narrowing.average_after(high, from, to, outer),
+  )
+  claim narrowing.is_narrowed_by(from, to, inner)
+
+  prove every a in 0..narrowing.after.portions.size {
+    every b in 0..narrowing.after.portions.size {
+      if narrowing.has_lots(a) and narrowing.has_lots(b) {
+        narrowing.are_closer_than_spread(
+          narrowing.average_after(a, from, to, inner),
+          narrowing.average_after(b, from, to, inner),
+        )
+      }
+    }
+  } by {
+    above = narrowing.average_after(if a == from or a == to { high } else { a }, from, to, outer)
+    below = narrowing.average_after(if b == from or b == to { low } else { b }, from, to, outer)
+    inner_gap_is_closer(
+      narrowing,
+      above,
+      below,
+      narrowing.average_after(a, from, to, inner),
+      narrowing.average_after(b, from, to, inner),
+    )
+  }
+}
+
+proof fn inner_gap_is_closer(
+  narrowing: Narrowing,
+  high: Fraction,
+  low: Fraction,
+  new_high: Fraction,
+  new_low: Fraction,
+) {
+  require high.bottom > 0, low.bottom > 0, new_high.bottom > 0, new_low.bottom > 0
+  require new_high.is_at_most(high),
+    low.is_at_most(new_low),
+    narrowing.are_closer_than_spread(high, low)
+  claim narrowing.are_closer_than_spread(new_high, new_low)
+
+  width = Fraction {
+    top: numerator(narrowing.spread_after),
+    bottom: denominator(narrowing.spread_after),
+  }
+
+  gap_shrinks(high, low, new_high, new_low)
+  order_is_transitive(width, new_high.minus(new_low), high.minus(low))
+}
+
+// Once a transfer has gone too far to narrow the spread, so has every larger one.
+pub proof fn further_is_no_better(
+  narrowing: Narrowing,
+  from: Int,
+  to: Int,
+  transfer: Int,
+  larger: Int,
+) {
+  require narrowing.can_trade(from, to), transfer <= larger
+  require narrowing.average_after(from, from, to, transfer)
+    .is_at_most(narrowing.average_after(to, from, to, transfer))
+  require not narrowing.is_narrowed_by(from, to, transfer)
+  claim not narrowing.is_narrowed_by(from, to, larger)
+
+  if narrowing.is_narrowed_by(from, to, larger) {
+    low = narrowing.average_after(from, from, to, larger)
+    high = narrowing.average_after(to, from, to, larger)
+    new_low = narrowing.average_after(from, from, to, transfer)
+    new_high = narrowing.average_after(to, from, to, transfer)
+    order_is_transitive(low, new_low, new_high)
+    order_is_transitive(new_low, new_high, high)
+    inner_transfer_narrows(narrowing, from, to, larger, transfer, to, from)
+  }
+}
+
+pub proof fn direction_is_ignored(narrowing: Narrowing, from: Int, to: Int, transfer: Int) {
+  require from != to
+  claim narrowing.is_narrowed_by(from, to, transfer)
+    == narrowing.is_narrowed_by(to, from, -transfer)
+}
+
+// Passing cost from the cheaper fund to the dearer never helps.
+pub proof fn wrong_way_is_no_better(narrowing: Narrowing, from: Int, to: Int, transfer: Int) {
+  require narrowing.can_trade(from, to), narrowing.stays_dearer(from, to, 0), transfer <= 0
+  claim not narrowing.is_narrowed_by(from, to, transfer)
+
+  ends_have_to_move(narrowing, to, from, 0)
+  further_is_no_better(narrowing, to, from, 0, -transfer)
+  direction_is_ignored(narrowing, from, to, transfer)
+}
+
+// `is_narrowed_by` means what rule 4 means by narrower, so the claim that no exchange is left can't
+// hold just because it's too strict.
+pub proof fn narrower_spread_is_noticed(
+  narrowing: Narrowing,
+  from: Int,
+  to: Int,
+  transfer: Int,
+  purchases: [Purchase],
+  spread: Spread,
+) {
+  require are_purchases_after(purchases, narrowing, from, to, transfer),
+    is_spread_of(spread, purchases)
+  require not is_no_wider(narrowing.spread_after, spread)
+  claim narrowing.is_narrowed_by(from, to, transfer)
+
+  prove every a in 0..purchases.size {
+    every b in 0..purchases.size {
+      if narrowing.has_lots(a) and narrowing.has_lots(b) {
+        narrowing.are_closer_than_spread(
+          narrowing.average_after(a, from, to, transfer),
+          narrowing.average_after(b, from, to, transfer),
+        )
+      }
+    }
+  } by {
+    inner_gap_is_closer(
+      narrowing,
+      average(spread.worst),
+      average(spread.best),
+      average(purchases[a]),
+      average(purchases[b]),
+    )
+  }
+}

@@ -1,0 +1,180 @@
+// Why no exchange is left between two funds, once the one that was proposed has been refused.
+part of search
+
+// What the dearer of two funds pays beyond the cheaper's average, times the cheaper's lots.
+spec fn excess_cost(dearer: Portion, cheaper: Portion) -> Int {
+  dearer.cost.units * cheaper.quantity - cheaper.cost.units * dearer.quantity
+}
+
+// The most that can pass between two funds before their averages cross.
+spec fn is_ideal(ideal: Int, dearer: Portion, cheaper: Portion) -> Bool {
+  lots = dearer.quantity + cheaper.quantity
+  ideal >= 0 and ideal * lots <= excess_cost(dearer, cheaper) < (ideal + 1) * lots
+}
+
+proof fn ideal_is_where_they_cross(
+  narrowing: Narrowing,
+  from: Int,
+  to: Int,
+  ideal: Int,
+  transfer: Int,
+) {
+  require narrowing.can_trade(from, to),
+    is_ideal(ideal, narrowing.after.portions[from], narrowing.after.portions[to])
+  claim narrowing.stays_dearer(from, to, transfer) == (transfer <= ideal)
+}
+
+spec fn reversed(exchange: Exchange) -> Exchange {
+  second: Swap? = if exchange.second is some(swap) {
+    Swap { given: swap.taken, taken: swap.given }
+  } else {
+    none
+  }
+
+  Exchange {
+    from: exchange.to,
+    to: exchange.from,
+    first: Swap { given: exchange.first.taken, taken: exchange.first.given },
+    second,
+    times: exchange.times,
+  }
+}
+
+// An exchange is the same one from either side.
+proof fn settled_both_ways(narrowing: Narrowing, from: Int, to: Int, kind: Kind) {
+  require is_settled(narrowing, from, to, kind)
+  claim is_settled(narrowing, to, from, kind)
+
+  prove every rival: Exchange {
+    if is_candidate(rival, narrowing.after, to, from, kind) {
+      not narrowing.is_narrowed_by(to, from, rival.transfer(narrowing.after.block))
+    }
+  } by {
+    prove is_candidate(reversed(rival), narrowing.after, from, to, kind)
+    prove reversed(rival).transfer(narrowing.after.block) == -rival.transfer(narrowing.after.block)
+    direction_is_ignored(narrowing, to, from, rival.transfer(narrowing.after.block))
+  }
+}
+
+// Any exchange of two lots passes the difference of two costs that the hands list.
+proof fn pair_costs_cover_rivals(
+  allocation: Allocation,
+  from: Int,
+  to: Int,
+  ideal: Int,
+  from_costs: [Int],
+  to_costs: [Int],
+  found: (Int, Int)?,
+) {
+  require 0 <= from < allocation.portions.size, 0 <= to < allocation.portions.size
+  require are_pair_costs(from_costs, allocation.block, allocation.portions[from].lots)
+  require are_pair_costs(to_costs, allocation.block, allocation.portions[to].lots)
+  require is_near_enough(found, from_costs, to_costs, ideal)
+  claim every rival: Exchange {
+    if is_candidate(rival, allocation, from, to, :two_lots)
+        and rival.transfer(allocation.block) > 0 {
+      found is some(pair) and pair.0 - pair.1 <= max(ideal, rival.transfer(allocation.block))
+    }
+  } by {
+    if rival.second is some(second) {
+      given =
+        lot_cost(allocation.block, rival.first.given) + lot_cost(allocation.block, second.given)
+      taken =
+        lot_cost(allocation.block, rival.first.taken) + lot_cost(allocation.block, second.taken)
+      prove from_costs.has(given) and to_costs.has(taken)
+      prove rival.transfer(allocation.block) == given - taken
+    }
+  }
+}
+
+proof fn middle_pair_is_settled(narrowing: Narrowing, from: Int, to: Int, kind: Kind) {
+  require 0 <= from < narrowing.after.portions.size, 0 <= to < narrowing.after.portions.size
+  require not narrowing.is_at_an_end(from), not narrowing.is_at_an_end(to)
+  claim is_settled(narrowing, from, to, kind)
+
+  prove every rival: Exchange {
+    if is_candidate(rival, narrowing.after, from, to, kind) {
+      not narrowing.is_narrowed_by(from, to, rival.transfer(narrowing.after.block))
+    }
+  } by {
+    ends_have_to_move(narrowing, from, to, rival.transfer(narrowing.after.block))
+  }
+}
+
+proof fn even_pair_is_settled(narrowing: Narrowing, from: Int, to: Int, kind: Kind) {
+  require 0 <= from < narrowing.after.portions.size, 0 <= to < narrowing.after.portions.size
+  require excess_cost(narrowing.after.portions[from], narrowing.after.portions[to]) == 0
+  claim is_settled(narrowing, from, to, kind)
+
+  prove every rival: Exchange {
+    if is_candidate(rival, narrowing.after, from, to, kind) {
+      not narrowing.is_narrowed_by(from, to, rival.transfer(narrowing.after.block))
+    }
+  } by {
+    transfer = rival.transfer(narrowing.after.block)
+    prove narrowing.can_trade(from, to)
+    ends_have_to_move(narrowing, from, to, 0)
+    if transfer <= 0 {
+      wrong_way_is_no_better(narrowing, from, to, transfer)
+    } else {
+      further_is_no_better(narrowing, from, to, 0, transfer)
+    }
+  }
+}
+
+proof fn refused_pair_is_settled(
+  narrowing: Narrowing,
+  from: Int,
+  to: Int,
+  kind: Kind,
+  ideal: Int,
+  proposal: Exchange?,
+) {
+  require 0 <= from < narrowing.after.portions.size, 0 <= to < narrowing.after.portions.size
+  require is_ideal(ideal, narrowing.after.portions[from], narrowing.after.portions[to])
+  require is_best_proposal(proposal, narrowing.after, from, to, kind, ideal)
+  require if proposal is some(exchange) {
+    not narrowing.is_narrowed_by(from, to, exchange.transfer(narrowing.after.block))
+      and not narrowing.is_evened_out_by(from, to, exchange.transfer(narrowing.after.block))
+  }
+
+  claim is_settled(narrowing, from, to, kind)
+
+  prove every rival: Exchange {
+    if is_candidate(rival, narrowing.after, from, to, kind) {
+      not narrowing.is_narrowed_by(from, to, rival.transfer(narrowing.after.block))
+    }
+  } by {
+    transfer = rival.transfer(narrowing.after.block)
+    prove narrowing.can_trade(from, to)
+    if transfer <= 0 {
+      ideal_is_where_they_cross(narrowing, from, to, ideal, 0)
+      wrong_way_is_no_better(narrowing, from, to, transfer)
+    } else if proposal is some(exchange) {
+      refused = exchange.transfer(narrowing.after.block)
+      ideal_is_where_they_cross(narrowing, from, to, ideal, refused)
+      further_is_no_better(narrowing, from, to, refused, transfer)
+    }
+  }
+}
+
+proof fn nothing_is_left(narrowing: Narrowing) {
+  require are_settled(narrowing, narrowing.after.portions.size, :one_lot),
+    are_settled(narrowing, narrowing.after.portions.size, :two_lots)
+  claim every exchange: Exchange {
+    if exchange.times == 1 and exchange.is_possible(narrowing.after.portions) {
+      not narrowing.is_narrowed_by(
+        exchange.from,
+        exchange.to,
+        exchange.transfer(narrowing.after.block),
+      )
+    }
+  } by {
+    kind: Kind = if exchange.second is none { :one_lot } else { :two_lots }
+    if exchange.from < exchange.to {
+      settled_both_ways(narrowing, exchange.to, exchange.from, kind)
+    }
+
+    prove is_settled(narrowing, exchange.from, exchange.to, kind)
+  }
+}
