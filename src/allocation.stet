@@ -1,5 +1,7 @@
 // Which fund gets which lots. The claims on Allocation hold for every one that the program has,
 // whether it came from Python or from the search. Funds and fills are known by their positions.
+part proofs/allocation
+
 import ./block { Block, Yen, lot_cost, total_cost }
 import ./old_module { Deal, OldModule }
 import ./spread { Purchase, transferred }
@@ -41,7 +43,7 @@ spec fn handed_out(portions: [Portion], fill: Int) -> Int {
   portions.sum(portion => lots_from(portion, fill))
 }
 
-spec fn bill(block: Block, lots: [Lots]) -> Int {
+pub spec fn bill(block: Block, lots: [Lots]) -> Int {
   range_list(0, lots.size).sum(fill => lots[fill] * lot_cost(block, fill))
 }
 
@@ -171,6 +173,7 @@ pub fn Allocation.swap(edit self, from: Size, to: Size, swap: Swap, times: Lots)
   require from != to
   proved require from < @portions.size and can_give(@portions[from].lots, swap.given, times)
   proved require to < @portions.size and can_give(@portions[to].lots, swap.taken, times)
+  claim never panics
   claim @block == old @block
   claim is_traded(@portions[from].lots, old @portions[from].lots, swap.given, swap.taken, times)
   claim is_traded(@portions[to].lots, old @portions[to].lots, swap.taken, swap.given, times)
@@ -180,17 +183,29 @@ pub fn Allocation.swap(edit self, from: Size, to: Size, swap: Swap, times: Lots)
 
   claim @purchases() == old transferred(@purchases(), from, to, swap.transfer(@block, times))
 
+  proof {
+    two_funds_fit(self, from, to)
+    part_of_bill(@block, @portions[from].lots, swap.given, swap.given, times)
+    part_of_bill(@block, @portions[to].lots, swap.taken, swap.taken, times)
+  }
+
   @portions[from].trade(@block, swap.given, swap.taken, times)
   @portions[to].trade(@block, swap.taken, swap.given, times)
 }
 
 fn Portion.trade(edit self, block: Block, given: Size, taken: Size, lots: Lots) {
+  proved require @lots.size == block.fills.size and @lots.sum() == @quantity
+  proved require can_give(@lots, given, lots) and taken < @lots.size
+  proved require lots * lot_cost(block, given) <= @cost.units
+  proved require @cost.units + lots * lot_cost(block, taken) <= Int.max_value()
+  claim never panics
   claim @quantity == old @quantity and @lots.size == old @lots.size
   claim @lots.sum() == old @lots.sum()
   claim @cost.units == old @cost.units + lots * (lot_cost(block, taken) - lot_cost(block, given))
   claim bill(block, @lots) - @cost.units == old (bill(block, @lots) - @cost.units)
   claim is_traded(@lots, old @lots, given, taken, lots)
 
+  proof two_items_fit(@lots.map(count => Int(count)), given, taken)
   @lots[given] -= lots
   @cost -= block.cost_of(given, lots)
   @lots[taken] += lots

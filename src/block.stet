@@ -14,6 +14,10 @@ pub type Block {
   pub readonly fills: List<Fill>,
 }
   claim @fills.size > 0
+
+  // Its totals fit in an Int, and so does any part of them.
+  claim @orders.sum(order => order.lots) <= Int.max_value()
+  claim @fills.sum(fill => fill.lots * (fill.price.units * @lot_size)) <= Int.max_value()
   claim every fill in @fills { fill.price.units * @lot_size <= Int.max_value() }
 
 pub table Problem | message: Str {

@@ -1,6 +1,6 @@
 // The lots that one fund holds, indexed by what they cost. Many fills share a price, and the search
 // only has to try each price once. Costs are in a Yen's units.
-import ./allocation { Lots, can_give, can_give_two }
+import ./allocation { Lots, bill, can_give, can_give_two, part_of_bill }
 import ./block { Block, lot_cost }
 
 pub type Hand {
@@ -74,6 +74,7 @@ pub spec fn Hand.has_pairs(self) -> Bool { @known_pair_costs is not none }
 // `lots` says how many lots the fund has from each fill.
 pub fn Hand.new(block: Block, lots: [Lots]) -> Hand {
   proved require lots.size == block.fills.size
+  claim never panics
   claim result.block == block and result.lots == lots
 
   var hand = Hand { block: proof_only(block), lots: proof_only(lots.map(_ => Lots(0))) }
@@ -92,6 +93,7 @@ pub fn Hand.new(block: Block, lots: [Lots]) -> Hand {
 // Brings the index up to date, after the fund has gained or lost lots of this fill.
 pub fn Hand.update(edit self, block: Block, lots: [Lots], fill: Size) {
   proved require block == @block and fill < lots.size and lots.size == @lots.size
+  claim never panics
   claim @block == old @block and @lots == (old @lots).with_item_at(fill, lots[fill])
 
   @lots = proof_only(@lots.with_item_at(fill, lots[fill]))
@@ -120,10 +122,21 @@ pub fn Hand.fill_costing(self, cost: Int) -> Size {
 // Works out `pair_costs`. There can be a great many, so that's only done when they're needed, and
 // they're then kept until the lots change.
 pub fn Hand.index_pairs(edit self, lots: [Lots]) {
-  proved require lots == @lots
+  proved require lots == @lots and bill(@block, lots) <= Int.max_value()
+  claim never panics
   claim @block == old @block and @lots == old @lots and @has_pairs()
 
   if @known_pair_costs is not none { return }
+
+  prove every first in 0..lots.size {
+    every second in 0..lots.size {
+      if can_give_two(lots, first, second, 1) {
+        lot_cost(@block, first) + lot_cost(@block, second) <= Int.max_value()
+      }
+    }
+  } by {
+    part_of_bill(@block, lots, first, second, 1)
+  }
 
   var totals = Set<Int>()
   for at, cost in @costs {

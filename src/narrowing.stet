@@ -2,7 +2,10 @@
 // any exchange, but only this module can make one, so the claims here don't depend on the search.
 part proofs/narrowing
 
-import ./allocation { Allocation, Portion, Swap, can_give, can_give_two }
+import ./allocation {
+  Allocation, Portion, Swap, can_give, can_give_two, part_of_bill, some_fund_has_lots,
+  two_funds_fit,
+}
 import ./block { Block, Count, Yen, lot_cost }
 import ./fraction { Fraction, gap_shrinks, order_is_transitive }
 import ./spread {
@@ -28,8 +31,10 @@ pub type Narrowing {
   claim is_no_wider(@spread_after, @spread_before)
 
 pub fn Narrowing.new(start: Allocation) -> Narrowing {
+  claim never panics
   claim result.before == start and result.after == start
 
+  proof some_fund_has_lots(start)
   spread = Spread.of(start.purchases())
   Narrowing { before: start, after: start, spread_before: spread, spread_after: spread }
 }
@@ -124,6 +129,7 @@ pub spec fn Narrowing.is_evened_out_by(self, from: Int, to: Int, transfer: Int) 
 // then no single exchange can narrow anything.
 pub fn Narrowing.try_exchange(edit self, exchange: Exchange) -> Bool {
   proved require exchange.is_possible(@after.portions)
+  claim never panics
   claim @before == old @before
   claim every fund, portion in @after.portions {
     every fill, lots in portion.lots {
@@ -141,6 +147,7 @@ pub fn Narrowing.try_exchange(edit self, exchange: Exchange) -> Bool {
       and not @is_evened_out_by(exchange.from, exchange.to, exchange.transfer(@after.block))
   }
 
+  proof exchange_fits(@after, exchange)
   Exchange { from, to, first, second, times } = exchange
   var transfer = first.transfer(@after.block, times)
   if second is some(swap) { transfer += swap.transfer(@after.block, times) }
@@ -156,6 +163,10 @@ pub fn Narrowing.try_exchange(edit self, exchange: Exchange) -> Bool {
 fn Narrowing.improved_spread(self, from: Size, to: Size, transfer: Yen) -> Spread? {
   require from != to
   proved require @can_trade(from, to)
+  proved require -@after.portions[to].cost.units
+    <= transfer.units
+    <= @after.portions[from].cost.units
+  claim never panics
   claim if @is_narrowed_by(from, to, transfer.units) { result is not none }
   claim if @is_evened_out_by(from, to, transfer.units) { result is not none }
   claim if result is some(spread) {
@@ -163,6 +174,7 @@ fn Narrowing.improved_spread(self, from: Size, to: Size, transfer: Yen) -> Sprea
       and is_spread_of(spread, transferred(@after.purchases(), from, to, transfer))
   }
 
+  proof two_funds_fit(@after, from, to)
   pair = [@after.portions[from].purchase(), @after.portions[to].purchase()]
   new_pair = transferred(pair, 0, 1, transfer)
   is_closer = Spread.of(new_pair).is_narrower_than(Spread.of(pair))

@@ -8,7 +8,7 @@
 // variance of the averages, so no allocation comes up twice.
 part proofs/search
 
-import ./allocation { Allocation, Lots, Portion, Swap }
+import ./allocation { Allocation, Lots, Portion, Swap, two_funds_fit }
 import ./block { Count, lot_cost }
 import ./hand { Hand, are_pair_costs, is_rising }
 import ./narrowing {
@@ -75,6 +75,7 @@ spec fn is_best_proposal(
 }
 
 pub fn narrow(start: Allocation) -> Narrowing {
+  claim never panics
   claim result.before == start
 
   // No exchange of one lot or two is left that would narrow the spread.
@@ -101,6 +102,7 @@ pub fn narrow(start: Allocation) -> Narrowing {
 // Evens out each pair of funds in turn, and returns whether it made any exchange.
 fn sweep(edit narrowing: Narrowing, edit hands: [Hand], kind: Kind) -> Bool {
   proved require are_hands_of(hands, narrowing.after)
+  claim never panics
   claim are_hands_of(hands, narrowing.after)
   claim narrowing.before == old narrowing.before
   claim result or narrowing == old narrowing and are_settled(narrowing, hands.size, kind)
@@ -132,6 +134,7 @@ fn improve_pair(
   kind: Kind,
 ) -> Bool {
   proved require are_hands_of(hands, narrowing.after) and b < a < hands.size
+  claim never panics
   claim are_hands_of(hands, narrowing.after)
   claim narrowing.before == old narrowing.before
   claim result or narrowing == old narrowing
@@ -145,6 +148,7 @@ fn improve_pair(
   portions = narrowing.after.portions
   is_a_cheaper = portions[a].purchase().is_cheaper_than(portions[b].purchase())
   (from, to) = if is_a_cheaper { (b, a) } else { (a, b) }
+  proof two_funds_fit(narrowing.after, from, to)
   ideal = ideal_transfer(portions[from], portions[to]) else {
     proof even_pair_is_settled(narrowing, a, b, kind)
     return false
@@ -189,6 +193,7 @@ fn update_hand(edit hand: Hand, allocation: Allocation, fund: Size, exchange: Ex
     exchange.touches(fill) or hand.lots[fill] == lots
   }
 
+  claim never panics
   claim hand.block == allocation.block and hand.lots == allocation.portions[fund].lots
 
   lots = allocation.portions[fund].lots
@@ -209,6 +214,7 @@ fn propose_one_lot(
 ) -> Exchange? {
   proved require are_hands_of(hands, allocation)
   proved require from < hands.size and to < hands.size and from != to and ideal >= 0
+  claim never panics
   claim if result is some(exchange) {
     exchange.from == from and exchange.to == to and exchange.is_possible(allocation.portions)
   }
@@ -231,6 +237,7 @@ fn propose_two_lots(
 ) -> Exchange? {
   proved require are_hands_of(hands, allocation)
   proved require from < hands.size and to < hands.size and from != to and ideal >= 0
+  claim never panics
   claim if result is some(exchange) {
     exchange.from == from and exchange.to == to and exchange.is_possible(allocation.portions)
   }
@@ -280,6 +287,9 @@ fn repeats(transfer: Int, ideal: Int, available: Int) -> Count {
 // The cost that would make two funds' averages equal, rounded down. It's none if they already are,
 // or if one of the funds has no lots.
 fn ideal_transfer(dearer: Portion, cheaper: Portion) -> Int? {
+  proved require dearer.cost.units >= 0 and cheaper.cost.units >= 0
+  proved require dearer.quantity + cheaper.quantity <= Int.max_value()
+  claim never panics
   claim if result is some(ideal) {
     is_ideal(ideal, dearer, cheaper)
   } else {
@@ -307,7 +317,8 @@ spec fn is_near_enough(found: (Int, Int)?, given: [Int], taken: [Int], ideal: In
 // that does so by the least.
 fn nearest_difference(given: [Int], taken: [Int], ideal: Int) -> (Int, Int)? {
   proved require ideal >= 0 and is_rising(given) and is_rising(taken)
-  proved require every low in taken { low > 0 }
+  proved require every cost in given + taken { cost > 0 }
+  claim never panics
   claim if result is some((high, low)) { given.has(high) and taken.has(low) and high > low }
   claim is_near_enough(result, given, taken, ideal)
 

@@ -256,3 +256,26 @@ pub proof fn narrower_spread_is_noticed(
     )
   }
 }
+
+// Each fund's cost can still be counted after an exchange, and so can each step on the way.
+proof fn exchange_fits(allocation: Allocation, exchange: Exchange) {
+  require exchange.is_possible(allocation.portions)
+
+  spec block = allocation.block
+  spec from = allocation.portions[exchange.from]
+  spec to = allocation.portions[exchange.to]
+  claim from.cost.units + to.cost.units <= Int.max_value()
+  claim 0 <= exchange.times * lot_cost(block, exchange.first.given) <= from.cost.units
+  claim 0 <= exchange.times * lot_cost(block, exchange.first.taken) <= to.cost.units
+  claim if exchange.second is some(second) {
+    0 <= exchange.times * lot_cost(block, second.given) <= from.cost.units
+      and 0 <= exchange.times * lot_cost(block, second.taken) <= to.cost.units
+  }
+
+  claim -to.cost.units <= exchange.transfer(block) <= from.cost.units
+
+  second = exchange.second else exchange.first
+  two_funds_fit(allocation, exchange.from, exchange.to)
+  part_of_bill(block, from.lots, exchange.first.given, second.given, exchange.times)
+  part_of_bill(block, to.lots, exchange.first.taken, second.taken, exchange.times)
+}

@@ -1,0 +1,54 @@
+// Why any part of a block can be counted, given that the whole can.
+part of allocation
+
+proof fn two_items_fit(items: [Int], a: Int, b: Int) {
+  require 0 <= a < items.size, 0 <= b < items.size, every item in items { item >= 0 }
+  claim items[a] <= items.sum()
+  claim a == b or items[a] + items[b] <= items.sum()
+
+  sum_without(items, a, item => item)
+  if a != b {
+    sum_without(items.without(a), if b < a { b } else { b - 1 }, item => item)
+  }
+}
+
+// The lots that a fund can give up cost no more than all of its lots do.
+pub proof fn part_of_bill(block: Block, lots: [Lots], first: Int, second: Int, times: Int) {
+  require lots.size == block.fills.size, times >= 0, can_give(lots, first, times)
+  claim 0 <= times * lot_cost(block, first) <= bill(block, lots)
+  claim if can_give_two(lots, first, second, times) {
+    times * lot_cost(block, first) + times * lot_cost(block, second) <= bill(block, lots)
+  }
+
+  costs = range_list(0, lots.size).map(fill => lots[fill] * lot_cost(block, fill))
+  prove costs.sum() == bill(block, lots)
+  two_items_fit(costs, first, first)
+  mul_monotonic(times, lots[first], lot_cost(block, first))
+  if can_give_two(lots, first, second, times) {
+    two_items_fit(costs, first, second)
+    mul_monotonic(
+      if first == second { 2 * times } else { times },
+      lots[second],
+      lot_cost(block, second),
+    )
+  }
+}
+
+pub proof fn two_funds_fit(allocation: Allocation, a: Int, b: Int) {
+  require 0 <= a < allocation.portions.size, 0 <= b < allocation.portions.size, a != b
+  claim allocation.portions[a].cost.units >= 0 and allocation.portions[b].cost.units >= 0
+  claim allocation.portions[a].cost.units + allocation.portions[b].cost.units <= Int.max_value()
+  claim allocation.portions[a].quantity + allocation.portions[b].quantity <= Int.max_value()
+
+  prove every portion in allocation.portions { bill(allocation.block, portion.lots) >= 0 }
+
+  two_items_fit(allocation.portions.map(portion => portion.cost.units), a, b)
+  two_items_fit(allocation.block.orders.map(order => Int(order.lots)), a, b)
+}
+
+pub proof fn some_fund_has_lots(allocation: Allocation) {
+  claim any portion in allocation.portions { portion.quantity > 0 }
+
+  prove handed_out(allocation.portions, 0) > 0
+  prove any portion in allocation.portions { lots_from(portion, 0) > 0 }
+}
