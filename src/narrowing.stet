@@ -1,6 +1,6 @@
 // An allocation that's being improved, beside the one that it started from. The search may propose
 // any exchange, but only this module can make one, so the claims here don't depend on the search.
-part proofs/narrowing
+part proofs/narrowing, proofs/progress
 
 import ./allocation {
   Allocation, Portion, Swap, can_give, can_give_two, part_of_bill, some_fund_has_lots,
@@ -139,7 +139,7 @@ pub fn Narrowing.try_exchange(edit self, exchange: Exchange) -> Bool {
   }
 
   claim is_no_wider(@spread_after, old @spread_after)
-  claim if not result { self == old self }
+  claim if result { @is_further_than(old self) } else { self == old self }
 
   // It never refuses an exchange that narrows the spread, or that evens out its two funds.
   claim if not result {
@@ -147,6 +147,7 @@ pub fn Narrowing.try_exchange(edit self, exchange: Exchange) -> Bool {
       and not @is_evened_out_by(exchange.from, exchange.to, exchange.transfer(@after.block))
   }
 
+  spec earlier = self
   proof exchange_fits(@after, exchange)
   Exchange { from, to, first, second, times } = exchange
   var transfer = first.transfer(@after.block, times)
@@ -156,6 +157,7 @@ pub fn Narrowing.try_exchange(edit self, exchange: Exchange) -> Bool {
   @after.swap(from, to, first, times)
   if second is some(swap) { @after.swap(from, to, swap, times) }
   @spread_after = spread
+  proof exchange_makes_progress(earlier, self, from, to, transfer.units)
   true
 }
 
@@ -174,10 +176,26 @@ fn Narrowing.improved_spread(self, from: Size, to: Size, transfer: Yen) -> Sprea
       and is_spread_of(spread, transferred(@after.purchases(), from, to, transfer))
   }
 
+  claim if result is some(spread) {
+    not is_no_wider(@spread_after, spread)
+      or brings_closer(
+        @after.portions[from].purchase(),
+        @after.portions[to].purchase(),
+        transfer.units,
+      )
+  }
+
   proof two_funds_fit(@after, from, to)
   pair = [@after.portions[from].purchase(), @after.portions[to].purchase()]
   new_pair = transferred(pair, 0, 1, transfer)
   is_closer = Spread.of(new_pair).is_narrower_than(Spread.of(pair))
+  proof narrower_pair_is_closer(
+    pair,
+    new_pair,
+    transfer.units,
+    Spread.of(pair),
+    Spread.of(new_pair),
+  )
   spec evens_out = @is_evened_out_by(from, to, transfer.units)
   prove if evens_out {
     is_closer and is_inside(new_pair[0], @spread_after) and is_inside(new_pair[1], @spread_after)

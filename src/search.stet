@@ -75,6 +75,7 @@ spec fn is_best_proposal(
 }
 
 pub fn narrow(start: Allocation) -> Narrowing {
+  claim terminates
   claim never panics
   claim result.before == start
 
@@ -93,6 +94,7 @@ pub fn narrow(start: Allocation) -> Narrowing {
   while sweep(edit narrowing, edit hands, :one_lot)
       or sweep(edit narrowing, edit hands, :two_lots) {
     invariant are_hands_of(hands, narrowing.after)
+    decreases (narrowing.width_left(), narrowing.variance_left())
   }
 
   proof nothing_is_left(narrowing)
@@ -105,20 +107,28 @@ fn sweep(edit narrowing: Narrowing, edit hands: [Hand], kind: Kind) -> Bool {
   claim never panics
   claim are_hands_of(hands, narrowing.after)
   claim narrowing.before == old narrowing.before
+  claim if result { narrowing.is_further_than(old narrowing) }
   claim result or narrowing == old narrowing and are_settled(narrowing, hands.size, kind)
 
   spec start = narrowing
   var has_changed = false
   for a in 0..hands.size {
+    invariant if has_changed { narrowing.is_further_than(start) }
     invariant has_changed or narrowing == start and are_settled(start, a, kind)
 
     for b in 0..a {
+      invariant if has_changed { narrowing.is_further_than(start) }
       invariant has_changed
         or narrowing == start
           and are_settled(start, a, kind)
           and every done in 0..b { is_settled(start, a, done, kind) }
 
-      while improve_pair(edit narrowing, edit hands, a, b, kind) { has_changed = true }
+      while improve_pair(edit narrowing, edit hands, a, b, kind) {
+        invariant if has_changed { narrowing.is_further_than(start) }
+        decreases (narrowing.width_left(), narrowing.variance_left())
+
+        has_changed = true
+      }
     }
   }
 
@@ -137,7 +147,7 @@ fn improve_pair(
   claim never panics
   claim are_hands_of(hands, narrowing.after)
   claim narrowing.before == old narrowing.before
-  claim result or narrowing == old narrowing
+  claim if result { narrowing.is_further_than(old narrowing) } else { narrowing == old narrowing }
   claim result or is_settled(narrowing, a, b, kind)
 
   if kind is :two_lots and not narrowing.is_at_an_end(a) and not narrowing.is_at_an_end(b) {
