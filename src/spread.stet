@@ -16,7 +16,15 @@ pub fn Purchase.is_cheaper_than(self, other: Purchase) -> Bool {
   i128(@cost.units) * other.lots < i128(other.cost.units) * @lots
 }
 
+// `amount` is top / bottom to the nearest unit, and a half goes up.
+spec fn is_rounded(amount: Yen, top: Int, bottom: Int) -> Bool {
+  (2 * amount.units - 1) * bottom <= 2 * top < (2 * amount.units + 1) * bottom
+}
+
 pub fn Purchase.average_price(self, lot_size: Count) -> Yen? {
+  claim (result is none) == (@lots == 0)
+  claim if result is some(price) and @cost >= 0 { is_rounded(price, @cost.units, @lots * lot_size) }
+
   if @lots == 0 { none } else { @cost.div(@lots * lot_size, :half_up) }
 }
 
@@ -89,6 +97,10 @@ pub fn Spread.is_narrower_than(self, other: Spread) -> Bool {
 
 // The width for one share, rounded to four places.
 pub fn Spread.width(self, lot_size: Count) -> Yen {
+  claim if numerator(self) >= 0 {
+    is_rounded(result, numerator(self), denominator(self) * lot_size)
+  }
+
   divisor = big.Integer.from_int(@worst.lots).mul_int(@best.lots).mul_int(lot_size)
   width = @width_times_lots().div_rounded(divisor, :half_up) else panic("both funds have lots")
   Yen.units(width.to_int() else panic("a gap is less than the highest price"))
