@@ -100,6 +100,15 @@ fn can_be_narrowed(funds: List<List<Int>>) -> Bool {
   false
 }
 
+// Whether one lot for one would move some two funds' averages toward each other, without crossing.
+fn can_be_evened_out(funds: List<List<Int>>) -> Bool {
+  funds.any(dearer => funds.any(cheaper => dearer.any(given => cheaper.any(taken => {
+    transfer = given - taken
+    transfer > 0
+      and (dearer.sum() - transfer) * cheaper.size >= (cheaper.sum() + transfer) * dearer.size
+  }))))
+}
+
 fn expect_rules_to_hold(block: Block) {
   narrowing = narrowed(block)
   before = prices_by_fund(narrowing.before)
@@ -110,6 +119,7 @@ fn expect_rules_to_hold(block: Block) {
   expect narrowing.spread_before.width(100).units == (gap(before) + 30) / 60
   expect narrowing.spread_after.width(100).units == (gap(after) + 30) / 60
   expect not can_be_narrowed(after)
+  expect not can_be_evened_out(after)
 }
 
 test "the rules hold, and no exchange is left that would narrow the spread" (

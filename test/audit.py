@@ -230,6 +230,7 @@ def audit_a_block_with_ties(rng):
     prices = sorted(Decimal(rng.choice([500, 501, 503, 510])) for _ in range(sum(orders.values()) // 100))
     fills = {f"F{at}": (100, price) for at, price in enumerate(prices[rng.randrange(len(orders)) :])}
     audit(orders, fills, 100)
+    assert run(orders, fills, 100) == run(orders, fills, 100)
 
 
 def audit_a_block_with_many_prices(rng):
