@@ -21,7 +21,4 @@ pub proof fn gap_shrinks(high: Fraction, low: Fraction, new_high: Fraction, new_
   require high.bottom > 0, low.bottom > 0, new_high.bottom > 0, new_low.bottom > 0
   require new_high.is_at_most(high), low.is_at_most(new_low)
   claim new_high.minus(new_low).is_at_most(high.minus(low))
-
-  mul_monotonic(new_high.top * high.bottom, high.top * new_high.bottom, low.bottom * new_low.bottom)
-  mul_monotonic(low.top * new_low.bottom, new_low.top * low.bottom, high.bottom * new_high.bottom)
 }

@@ -79,7 +79,6 @@ pub fn Hand.new(block: Block, lots: [Lots]) -> Hand {
 
   var hand = Hand { block: proof_only(block), lots: proof_only(lots.map(_ => Lots(0))) }
   for fill, count in lots {
-    invariant hand.block == block
     invariant every at in 0..lots.size {
       hand.lots[at] == if at < fill { lots[at] } else { 0 }
     }

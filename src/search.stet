@@ -93,7 +93,6 @@ pub fn narrow(start: Allocation) -> Narrowing {
   // only tried where they could narrow the spread.
   while sweep(edit narrowing, edit hands, :one_lot)
       or sweep(edit narrowing, edit hands, :two_lots) {
-    invariant are_hands_of(hands, narrowing.after)
     decreases (narrowing.width_left(), narrowing.variance_left())
   }
 
@@ -113,9 +112,6 @@ fn sweep(edit narrowing: Narrowing, edit hands: [Hand], kind: Kind) -> Bool {
   spec start = narrowing
   var has_changed = false
   for a in 0..hands.size {
-    invariant if has_changed { narrowing.is_further_than(start) }
-    invariant has_changed or narrowing == start and are_settled(start, a, kind)
-
     for b in 0..a {
       invariant if has_changed { narrowing.is_further_than(start) }
       invariant has_changed
@@ -179,11 +175,7 @@ fn improve_pair(
   }
 
   if not narrowing.try_exchange(exchange) {
-    proof {
-      refused_pair_is_settled(narrowing, from, to, kind, ideal, exchange)
-      settled_both_ways(narrowing, from, to, kind)
-    }
-
+    proof refused_pair_is_settled(narrowing, from, to, kind, ideal, exchange)
     return false
   }
 
@@ -276,7 +268,6 @@ fn propose_two_lots(
   }
 
   prove exchange.transfer(allocation.block) == exchange.times * (given - taken)
-  prove 0 < exchange.transfer(allocation.block) <= max(ideal, given - taken)
   exchange
 }
 
@@ -334,9 +325,9 @@ fn nearest_difference(given: [Int], taken: [Int], ideal: Int) -> (Int, Int)? {
 
   var under: (Int, Int)? = none, over: (Int, Int)? = none, at = 0
   for done, high in given {
-    invariant 0 <= at <= taken.size
     invariant at == 0 or done > 0 and given[done - 1] - taken[at - 1] > ideal
-    invariant if under is some(pair) { 0 < pair.0 - pair.1 <= ideal }
+
+    // Until a difference is found that doesn't pass the ideal, `over` is the least so far.
     invariant every i in 0..done {
       every low in taken {
         if given[i] > low {

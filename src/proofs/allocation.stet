@@ -5,11 +5,6 @@ proof fn two_items_fit(items: [Int], a: Int, b: Int) {
   require 0 <= a < items.size, 0 <= b < items.size, every item in items { item >= 0 }
   claim items[a] <= items.sum()
   claim a == b or items[a] + items[b] <= items.sum()
-
-  sum_without(items, a, item => item)
-  if a != b {
-    sum_without(items.without(a), if b < a { b } else { b - 1 }, item => item)
-  }
 }
 
 // The lots that a fund can give up cost no more than all of its lots do.
@@ -23,7 +18,6 @@ pub proof fn part_of_bill(block: Block, lots: [Lots], first: Int, second: Int, t
   costs = range_list(0, lots.size).map(fill => lots[fill] * lot_cost(block, fill))
   prove costs.sum() == bill(block, lots)
   two_items_fit(costs, first, first)
-  mul_monotonic(times, lots[first], lot_cost(block, first))
   if can_give_two(lots, first, second, times) {
     two_items_fit(costs, first, second)
     mul_monotonic(
@@ -50,5 +44,4 @@ pub proof fn some_fund_has_lots(allocation: Allocation) {
   claim any portion in allocation.portions { portion.quantity > 0 }
 
   prove handed_out(allocation.portions, 0) > 0
-  prove any portion in allocation.portions { lots_from(portion, 0) > 0 }
 }

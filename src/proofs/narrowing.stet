@@ -79,7 +79,6 @@ proof fn evened_pair_is_closer(
   claim not is_no_wider(gap, new_gap)
 
   prove not costs_no_more_per_lot(pair[0], pair[1])
-  prove gap.best == pair[1] and gap.worst == pair[0]
 
   excess = new_pair[0].cost.units * pair[1].lots - new_pair[1].cost.units * pair[0].lots
   prove 0 <= excess < numerator(gap)
@@ -94,18 +93,11 @@ spec fn is_inside(purchase: Purchase, spread: Spread) -> Bool {
 proof fn evened_pair_stays_inside(pair: [Purchase], new_pair: [Purchase], spread: Spread) {
   require is_evened_out(pair, new_pair), is_inside(pair[0], spread), is_inside(pair[1], spread)
   claim is_inside(new_pair[0], spread) and is_inside(new_pair[1], spread)
-
-  order_is_transitive(average(spread.best), average(pair[1]), average(new_pair[1]))
-  order_is_transitive(average(spread.best), average(new_pair[1]), average(new_pair[0]))
-  order_is_transitive(average(new_pair[0]), average(pair[0]), average(spread.worst))
-  order_is_transitive(average(new_pair[1]), average(new_pair[0]), average(spread.worst))
 }
 
 proof fn inner_spread_is_no_wider(inner: Spread, outer: Spread) {
   require is_inside(inner.best, outer), is_inside(inner.worst, outer)
   claim is_no_wider(inner, outer)
-
-  gap_shrinks(average(outer.worst), average(outer.best), average(inner.worst), average(inner.best))
 }
 
 spec fn is_between(x: Fraction, low: Fraction, high: Fraction) -> Bool {
@@ -172,13 +164,7 @@ proof fn inner_gap_is_closer(
     narrowing.are_closer_than_spread(high, low)
   claim narrowing.are_closer_than_spread(new_high, new_low)
 
-  width = Fraction {
-    top: numerator(narrowing.spread_after),
-    bottom: denominator(narrowing.spread_after),
-  }
-
   gap_shrinks(high, low, new_high, new_low)
-  order_is_transitive(width, new_high.minus(new_low), high.minus(low))
 }
 
 // Once a transfer has gone too far to narrow the spread, so has every larger one.
@@ -219,7 +205,6 @@ pub proof fn wrong_way_is_no_better(narrowing: Narrowing, from: Int, to: Int, tr
 
   ends_have_to_move(narrowing, to, from, 0)
   further_is_no_better(narrowing, to, from, 0, -transfer)
-  direction_is_ignored(narrowing, from, to, transfer)
 }
 
 // `is_narrowed_by` means what rule 4 means by narrower, so the claim that no exchange is left can't

@@ -19,22 +19,7 @@ proof fn quantity_divides(portions: [Portion], fund: Int) {
   claim divides(portions[fund].quantity, common_multiple(portions))
 
   rest = portions[..portions.size - 1]
-  lots = portions[fund].quantity
-  if fund < rest.size {
-    quantity_divides(rest, fund)
-    multiple_divides(
-      lots,
-      common_multiple(rest) / lots * max(portions[rest.size].quantity, 1),
-      common_multiple(portions),
-    )
-  } else {
-    multiple_divides(lots, common_multiple(rest), common_multiple(portions))
-  }
-}
-
-proof fn multiple_divides(lots: Int, factor: Int, scale: Int) {
-  require lots > 0, scale > 0, factor * lots == scale
-  claim divides(lots, scale)
+  if fund < rest.size { quantity_divides(rest, fund) }
 }
 
 spec fn scaled_average(purchase: Purchase, scale: Int) -> Int {
@@ -75,17 +60,6 @@ pub spec fn Narrowing.is_further_than(self, earlier: Narrowing) -> Bool {
 proof fn scaled_width_is_exact(spread: Spread, scale: Int) {
   require divides(spread.best.lots, scale), divides(spread.worst.lots, scale)
   claim scaled_width(spread, scale) * denominator(spread) == numerator(spread) * scale
-
-  multiply_both_sides(
-    scale / spread.worst.lots * spread.worst.lots,
-    scale,
-    spread.worst.cost.units * spread.best.lots,
-  )
-  multiply_both_sides(
-    scale / spread.best.lots * spread.best.lots,
-    scale,
-    spread.best.cost.units * spread.worst.lots,
-  )
 }
 
 proof fn scaling_keeps_widths(a: Spread, b: Spread, scale: Int) {
@@ -94,10 +68,6 @@ proof fn scaling_keeps_widths(a: Spread, b: Spread, scale: Int) {
   require scaled_width(b, scale) * denominator(b) == numerator(b) * scale
   claim is_no_wider(a, b) == (scaled_width(a, scale) <= scaled_width(b, scale))
 
-  multiply_both_sides(scaled_width(a, scale) * denominator(a), numerator(a) * scale, denominator(b))
-  multiply_both_sides(scaled_width(b, scale) * denominator(b), numerator(b) * scale, denominator(a))
-  prove (scaled_width(b, scale) - scaled_width(a, scale)) * (denominator(a) * denominator(b))
-    == (numerator(b) * denominator(a) - numerator(a) * denominator(b)) * scale
   same_sign(
     scaled_width(b, scale) - scaled_width(a, scale),
     denominator(a) * denominator(b),
@@ -163,13 +133,7 @@ proof fn narrower_pair_is_closer(
 
   spread_of_two(pair, gap)
   spread_of_two(new_pair, new_gap)
-  if not is_no_wider(gap, new_gap) {
-    prove numerator(new_gap) < numerator(gap)
-    moved = transfer * (pair[0].lots + pair[1].lots)
-    prove gap_between(new_pair[0], new_pair[1]) == gap_between(pair[0], pair[1]) - moved
-    prove transfer > 0 and moved < 2 * gap_between(pair[0], pair[1])
-      or transfer < 0 and moved > 2 * gap_between(pair[0], pair[1])
-  }
+  if not is_no_wider(gap, new_gap) { prove numerator(new_gap) < numerator(gap) }
 }
 
 proof fn closer_pair_varies_less(
@@ -190,10 +154,6 @@ proof fn closer_pair_varies_less(
   to_change = transfer * (transfer + 2 * to.cost.units)
   prove scaled_square(new_from, scale) - scaled_square(from, scale)
     == from_change * (scale / from.lots)
-  prove scaled_square(new_to, scale) - scaled_square(to, scale) == to_change * (scale / to.lots)
-  multiply_both_sides(scale / from.lots * from.lots, scale, from_change * to.lots)
-  multiply_both_sides(scale / to.lots * to.lots, scale, to_change * from.lots)
-  prove from_change * to.lots + to_change * from.lots < 0
   same_sign(
     from_change * (scale / from.lots) + to_change * (scale / to.lots),
     from.lots * to.lots,

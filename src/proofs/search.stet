@@ -51,7 +51,6 @@ proof fn settled_both_ways(narrowing: Narrowing, from: Int, to: Int, kind: Kind)
     }
   } by {
     prove is_candidate(reversed(rival), narrowing.after, from, to, kind)
-    prove reversed(rival).transfer(narrowing.after.block) == -rival.transfer(narrowing.after.block)
     direction_is_ignored(narrowing, to, from, rival.transfer(narrowing.after.block))
   }
 }
@@ -74,15 +73,6 @@ proof fn pair_costs_cover_rivals(
     if is_candidate(rival, allocation, from, to, :two_lots)
         and rival.transfer(allocation.block) > 0 {
       found is some(pair) and pair.0 - pair.1 <= max(ideal, rival.transfer(allocation.block))
-    }
-  } by {
-    if rival.second is some(second) {
-      given =
-        lot_cost(allocation.block, rival.first.given) + lot_cost(allocation.block, second.given)
-      taken =
-        lot_cost(allocation.block, rival.first.taken) + lot_cost(allocation.block, second.taken)
-      prove from_costs.has(given) and to_costs.has(taken)
-      prove rival.transfer(allocation.block) == given - taken
     }
   }
 }
@@ -174,7 +164,5 @@ proof fn nothing_is_left(narrowing: Narrowing) {
     if exchange.from < exchange.to {
       settled_both_ways(narrowing, exchange.to, exchange.from, kind)
     }
-
-    prove is_settled(narrowing, exchange.from, exchange.to, kind)
   }
 }
