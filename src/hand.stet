@@ -1,5 +1,7 @@
 // The lots that one fund holds, indexed by what they cost. Many fills share a price, and the search
 // only has to try each price once. Costs are in a Yen's units.
+part proofs/hand
+
 import ./allocation { Lots, bill, can_give, can_give_two, part_of_bill }
 import ./block { Block, lot_cost }
 
@@ -127,16 +129,7 @@ pub fn Hand.index_pairs(edit self, lots: [Lots]) {
 
   if @known_pair_costs is not none { return }
 
-  prove every first in 0..lots.size {
-    every second in 0..lots.size {
-      if can_give_two(lots, first, second, 1) {
-        lot_cost(@block, first) + lot_cost(@block, second) <= Int.max_value()
-      }
-    }
-  } by {
-    part_of_bill(@block, lots, first, second, 1)
-  }
-
+  proof pairs_fit(@block, lots)
   var totals = Set<Int>()
   for at, cost in @costs {
     invariant every total in totals { has_pair_costing(@block, lots, total) }
@@ -157,29 +150,10 @@ pub fn Hand.index_pairs(edit self, lots: [Lots]) {
     }
   }
 
-  prove every lower in @costs {
-    every cost in @costs {
-      if lower < cost { totals.has(lower + cost) }
-    }
-  }
-
-  prove every cost in @costs {
-    @two_fills_costing(lots, cost) is none or totals.has(cost + cost)
-  }
-
-  prove every first in 0..lots.size {
-    every second in 0..lots.size {
-      if can_give_two(lots, first, second, 1) {
-        totals.has(lot_cost(@block, first) + lot_cost(@block, second))
-      }
-    }
-  } by {
-    prove @costs.has(lot_cost(@block, first)) and @costs.has(lot_cost(@block, second))
-    cases lot_cost(@block, first) < lot_cost(@block, second),
-      lot_cost(@block, first) == lot_cost(@block, second)
-  }
-
-  @known_pair_costs = totals.keys().sorted()
+  sorted = totals.keys().sorted()
+  prove every total in totals { sorted.has(total) }
+  proof sums_are_pair_costs(self, sorted)
+  @known_pair_costs = sorted
 }
 
 // Each cost that two of the fund's lots add up to, from low to high.

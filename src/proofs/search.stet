@@ -1,6 +1,55 @@
 // Why no exchange is left between two funds, once the one that was proposed has been refused.
 part of search
 
+// An exchange of this kind that these two funds could make, once.
+spec fn is_candidate(
+  exchange: Exchange,
+  allocation: Allocation,
+  from: Int,
+  to: Int,
+  kind: Kind,
+) -> Bool {
+  exchange.from == from
+    and exchange.to == to
+    and exchange.times == 1
+    and (exchange.second is none) == (kind is :one_lot)
+    and exchange.is_possible(allocation.portions)
+}
+
+// No exchange of this kind between these two funds would narrow the spread.
+spec fn is_settled(narrowing: Narrowing, from: Int, to: Int, kind: Kind) -> Bool {
+  every rival: Exchange {
+    if is_candidate(rival, narrowing.after, from, to, kind) {
+      not narrowing.is_narrowed_by(from, to, rival.transfer(narrowing.after.block))
+    }
+  }
+}
+
+// The same holds of every two of the first `count` funds.
+spec fn are_settled(narrowing: Narrowing, count: Int, kind: Kind) -> Bool {
+  every a in 0..count {
+    every b in 0..a { is_settled(narrowing, a, b, kind) }
+  }
+}
+
+// If any exchange would pass cost to the cheaper fund, so does the one that's proposed. It only
+// passes the ideal if all of them do, and then by the least.
+spec fn is_best_proposal(
+  proposal: Exchange?,
+  allocation: Allocation,
+  from: Int,
+  to: Int,
+  kind: Kind,
+  ideal: Int,
+) -> Bool {
+  every rival: Exchange {
+    if is_candidate(rival, allocation, from, to, kind) and rival.transfer(allocation.block) > 0 {
+      proposal is some(exchange)
+        and 0 < exchange.transfer(allocation.block) <= max(ideal, rival.transfer(allocation.block))
+    }
+  }
+}
+
 // What the dearer of two funds pays beyond the cheaper's average, times the cheaper's lots.
 spec fn excess_cost(dearer: Portion, cheaper: Portion) -> Int {
   dearer.cost.units * cheaper.quantity - cheaper.cost.units * dearer.quantity
