@@ -28,15 +28,26 @@ It exits with 1 for a mistake in a file, 2 for a wrong option or a file that can
 100 funds and 20,000 fills at half-yen ticks take about a second. The time grows with the square of the number of funds, and of different prices, so 500 funds can take up to a minute, and 2,000 take longer.
 
 ## What's proved
-**Checked on every run.** Nothing is proved about the Python. Its deal is refused unless each fund is dealt the quantity that was settled, which is no more than it ordered, and every fill is used up exactly. It's proved that the search starts from that very deal, and only if it passed.
+**Checked on every run.** Nothing is proved about the Python. Its deal is refused unless each fund is dealt the quantity that was settled, which is no more than it ordered, and every fill is used up exactly.
 
-**Proved,** of the allocation that the search ends with, whichever exchanges it tries:
+**Proved,** from the orders and fills as they were read:
+- A block is refused just when it has no fills, is overfilled, or is too large to count.
+- The old module is asked once, and is given this block's own orders and fills, in order. Its deal is accepted just when it passes that check.
+- The search starts from that very deal, and the report is made from the search's result.
+- The search ends, and doesn't crash or overflow, even on the costliest block. That doesn't limit its time or its memory.
+
+**Proved,** of the allocation that the search ends with:
 - Each fund receives exactly its settled quantity, in whole lots.
 - Every fill is used up exactly.
 - Each fund's cost is that of the lots it receives, and the funds' costs add up to exactly the fills' cost.
-- Both spreads are the true gaps between the best and worst averages, and the new one is never wider than the rotation's. They're compared as exact fractions.
+- Both spreads are the true gaps between the best and worst averages, and the new one is never wider than the rotation's. They're compared as exact fractions, and it's proved that averages and spreads are then rounded half up.
+- No exchange of one lot for one, or two for two, between any two funds would narrow the spread.
+
+The claims are in src/, beside the code. The lemmas behind them are mostly in src/proofs/.
 
 **Only tested:**
-- The search ends, doesn't crash, and leaves no exchange of one or two lots that would narrow the spread. Small blocks are compared with a model that tries every exchange.
-- The old module shares in proportion to the orders and deals in rotation, and a right deal is accepted.
-- Reading the files, and rounding and printing the report. test/audit.py works out the rules again from the printed reports of large and awkward blocks.
+- The old module shares in proportion to the orders, and deals in rotation.
+- The funds in the middle are evened out too. Small blocks are compared with a model that tries every exchange.
+- Reading the files, and laying out the report with the right figure in each place. Nor is it proved that these steps, or the check of the deal, can't crash.
+
+test/audit.py runs the built program on about 190 blocks, of up to 100 funds and 20,000 fills, and up to the largest cost. For each one, it works out the quantities and the rotation for itself, checks every figure in the printed report, and looks for an exchange that would still narrow the spread.
