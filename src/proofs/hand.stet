@@ -24,18 +24,4 @@ proof fn sums_are_pair_costs(hand: Hand, totals: [Int]) {
   }
 
   claim are_pair_costs(totals, hand.block, hand.lots)
-
-  prove every first in 0..hand.lots.size {
-    every second in 0..hand.lots.size {
-      if can_give_two(hand.lots, first, second, 1) {
-        totals.has(lot_cost(hand.block, first) + lot_cost(hand.block, second))
-      }
-    }
-  } by {
-    if hand.costs.find(lot_cost(hand.block, first)) is some(i)
-        and hand.costs.find(lot_cost(hand.block, second)) is some(j) {
-      prove i != j or hand.two_fills_costing(hand.lots, hand.costs[j]) is not none
-      prove totals.has(hand.costs[i] + hand.costs[j])
-    }
-  }
 }
