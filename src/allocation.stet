@@ -206,10 +206,15 @@ fn Portion.trade(edit self, block: Block, given: Size, taken: Size, lots: Lots) 
   claim is_traded(@lots, old @lots, given, taken, lots)
 
   proof two_items_fit(@lots.map(count => Int(count)), given, taken)
+  spec start = @lots
   @lots[given] -= lots
   @cost -= block.cost_of(given, lots)
+  proof bill_follows_one_fill(block, start, @lots, given)
+
+  spec halfway = @lots
   @lots[taken] += lots
   @cost += block.cost_of(taken, lots)
+  proof bill_follows_one_fill(block, halfway, @lots, taken)
 }
 
 // The same costs are added up by fund and by fill.

@@ -1,4 +1,4 @@
-// Why any part of a block can be counted, given that the whole can.
+// Facts about a fund's bill, and why any part of a block can be counted if the whole can.
 part of allocation
 
 proof fn two_items_fit(items: [Int], a: Int, b: Int) {
@@ -44,4 +44,11 @@ pub proof fn some_fund_has_lots(allocation: Allocation) {
   claim any portion in allocation.portions { portion.quantity > 0 }
 
   prove handed_out(allocation.portions, 0) > 0
+}
+
+proof fn bill_follows_one_fill(block: Block, lots: [Lots], new_lots: [Lots], fill: Int) {
+  require 0 <= fill < lots.size, new_lots.size == lots.size
+  require every other in 0..lots.size { other == fill or new_lots[other] == lots[other] }
+  claim bill(block, new_lots)
+    == bill(block, lots) + (new_lots[fill] - lots[fill]) * lot_cost(block, fill)
 }
