@@ -205,7 +205,6 @@ fn Portion.trade(edit self, block: Block, given: Size, taken: Size, lots: Lots) 
   claim bill(block, @lots) - @cost.units == old (bill(block, @lots) - @cost.units)
   claim is_traded(@lots, old @lots, given, taken, lots)
 
-  proof two_items_fit(@lots.map(count => Int(count)), given, taken)
   spec start = @lots
   @lots[given] -= lots
   @cost -= block.cost_of(given, lots)
