@@ -18,6 +18,9 @@ pub type Narrowing {
   pub readonly after: Allocation,
   pub readonly spread_before: Spread,
   pub readonly spread_after: Spread,
+
+  // A few funds from each end of the spread. They only save time, so any funds would do.
+  outliers: List<Size>,
 }
   // The fills are the same, and each fund keeps its quantity.
   claim @after.block == @before.block
@@ -30,13 +33,33 @@ pub type Narrowing {
   claim is_spread_of(@spread_after, @after.purchases())
   claim is_no_wider(@spread_after, @spread_before)
 
+  claim every fund in @outliers { fund < @after.portions.size }
+
 pub fn Narrowing.new(start: Allocation) -> Narrowing {
   claim never panics
   claim result.before == start and result.after == start
 
   proof some_fund_has_lots(start)
   spread = Spread.of(start.purchases())
-  Narrowing { before: start, after: start, spread_before: spread, spread_after: spread }
+  outliers = find_outliers(start.purchases())
+  Narrowing { before: start, after: start, spread_before: spread, spread_after: spread, outliers }
+}
+
+// The two funds with the best averages, and the two with the worst.
+fn find_outliers(purchases: [Purchase]) -> List<Size> {
+  claim never panics
+  claim every fund in result { fund < purchases.size }
+
+  var best = List<Size>(), worst = List<Size>()
+  for fund, purchase in purchases {
+    if purchase.lots == 0 { continue }
+    best.insert(best.count(other => not purchase.is_cheaper_than(purchases[other])), fund)
+    best.truncate(2)
+    worst.insert(worst.count(other => not purchases[other].is_cheaper_than(purchase)), fund)
+    worst.truncate(2)
+  }
+
+  best + worst
 }
 
 // An exchange of one lot or two between two funds, which is made `times` times over.
@@ -157,6 +180,7 @@ pub fn Narrowing.try_exchange(edit self, exchange: Exchange) -> Bool {
   @after.swap(from, to, first, times)
   if second is some(swap) { @after.swap(from, to, swap, times) }
   @spread_after = spread
+  if @outliers.has(from) or @outliers.has(to) { @outliers = find_outliers(@after.purchases()) }
   proof exchange_makes_progress(earlier, self, from, to, transfer.units)
   true
 }
@@ -213,20 +237,57 @@ fn Narrowing.improved_spread(self, from: Size, to: Size, transfer: Yen) -> Sprea
     return if is_closer and stays_inside { @spread_after } else { none }
   }
 
-  purchases = transferred(@after.purchases(), from, to, transfer)
-  spread = Spread.of(purchases)
-  proof new_spread_is_narrower(self, from, to, transfer.units, purchases, spread)
-  prove if evens_out { is_no_wider(spread, @spread_after) } by {
-    prove purchases[from] == new_pair[0] and purchases[to] == new_pair[1]
-    prove every purchase in purchases {
+  spec purchases = transferred(@after.purchases(), from, to, transfer)
+  prove purchases[from] == new_pair[0] and purchases[to] == new_pair[1]
+  prove if evens_out {
+    every purchase in purchases {
       if purchase.lots > 0 { is_inside(purchase, @spread_after) }
     }
+  }
 
+  // Thousands of funds may tie at an end, so an exchange is tried on a few funds first. The spread
+  // of all the funds is at least as wide as theirs.
+  least_spread = Spread.of(@with_outliers(from, to, new_pair))
+  proof new_spread_is_narrower(self, from, to, transfer.units, purchases, least_spread)
+  prove if evens_out { is_no_wider(least_spread, @spread_after) } by {
+    inner_spread_is_no_wider(least_spread, @spread_after)
+  }
+
+  if not @is_improvement(least_spread, is_closer) { return none }
+
+  spread = Spread.of(transferred(@after.purchases(), from, to, transfer))
+  proof new_spread_is_narrower(self, from, to, transfer.units, purchases, spread)
+  prove if evens_out { is_no_wider(spread, @spread_after) } by {
     inner_spread_is_no_wider(spread, @spread_after)
   }
 
-  if @spread_after.is_narrower_than(spread) { return none }
-  if is_closer or spread.is_narrower_than(@spread_after) { spread } else { none }
+  if @is_improvement(spread, is_closer) { spread } else { none }
+}
+
+// The new figures of an exchange's two funds, and those of the outliers that have no part in it.
+fn Narrowing.with_outliers(self, from: Size, to: Size, new_pair: [Purchase]) -> List<Purchase> {
+  claim never panics
+  claim result.starts_with(new_pair)
+  claim every purchase in result {
+    new_pair.has(purchase)
+      or any fund, other in @after.purchases() { fund != from and fund != to and other == purchase }
+  }
+
+  var sample = copy new_pair
+  for fund in @outliers {
+    if fund != from and fund != to { sample.push(@after.portions[fund].purchase()) }
+  }
+
+  sample
+}
+
+// An exchange has to narrow the spread, unless it brings its two funds closer and keeps the spread.
+fn Narrowing.is_improvement(self, spread: Spread, is_closer: Bool) -> Bool {
+  if is_closer {
+    not @spread_after.is_narrower_than(spread)
+  } else {
+    spread.is_narrower_than(@spread_after)
+  }
 }
 
 // An exchange can only narrow the spread if this is true of one of its funds.

@@ -38,3 +38,8 @@ test "when funds tie for the best and the worst, an exchange that evens out two 
   expect narrowing.try_exchange(one_lot(3, 1, given: 3, taken: 1))
   expect narrowing.spread_after.width(100) == 0
 }
+
+test "the outliers are the two best funds and the two worst, of those that have lots" {
+  costs: List<(Yen, Int)> = [(503, 1), (0, 0), (1000, 2), (509, 1), (1506, 3), (505, 1), (500, 1)]
+  expect find_outliers(costs.map(((cost, lots)) => Purchase { cost, lots })) == [2, 6, 3, 5]
+}

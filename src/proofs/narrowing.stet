@@ -34,7 +34,7 @@ spec fn average(purchase: Purchase) -> Fraction {
   Fraction { top: purchase.cost.units, bottom: purchase.lots }
 }
 
-// `is_narrowed_by` is about every two funds, so it covers the new best and worst.
+// `is_narrowed_by` is about every two funds, so it covers the best and worst of any of them.
 proof fn new_spread_is_narrower(
   narrowing: Narrowing,
   from: Int,
@@ -43,8 +43,8 @@ proof fn new_spread_is_narrower(
   purchases: [Purchase],
   spread: Spread,
 ) {
-  require are_purchases_after(purchases, narrowing, from, to, transfer),
-    is_spread_of(spread, purchases)
+  require are_purchases_after(purchases, narrowing, from, to, transfer)
+  require purchases.has(spread.best), purchases.has(spread.worst)
   claim if narrowing.is_narrowed_by(from, to, transfer) {
     not is_no_wider(narrowing.spread_after, spread)
   }
