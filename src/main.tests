@@ -1,4 +1,5 @@
 // These tests run the real main, with the real Python, on a simulated machine.
+import sim
 import server/scenarios { CommandResult, run_command, start_command, write_file }
 import ./old_module { Deal, OldModule }
 
@@ -89,4 +90,22 @@ test "a damaged file is either shared out or refused" (position: u8, new_byte: u
       expect result.exit_code == (if fills.utf8() is none { 2 } else { 1 }) and result.stdout == ""
     }
   })
+}
+
+// The runtime panics like this if Python's process dies or exits, or if its answer isn't made of
+// whole numbers.
+type BrokenPython {}
+
+BrokenPython is OldModule {
+  fn deal(self, _ordered: [Int], _fills: [Int]) -> Deal { panic("A call of foreign code failed.") }
+}
+
+test "if Python crashes, the exit code is 4, and nothing is printed" with scenarios {
+  sim.allow_panics(1)
+  with OldModule = BrokenPython {} {
+    with_tool(() => {
+      result = run_command("orders fills")
+      expect result.exit_code == 4 and result.stdout == ""
+    })
+  }
 }
