@@ -92,20 +92,35 @@ test "a damaged file is either shared out or refused" (position: u8, new_byte: u
   })
 }
 
-// The runtime panics like this if Python's process dies or exits, or if its answer isn't made of
-// whole numbers.
-type BrokenPython {}
+// What can go wrong in Python. The runtime panics if its process dies or exits, or if its answer
+// isn't made of whole numbers, so `crash` stands for all of those.
+type Mishap = crash | exception(Text) | wrong_deal(Deal)
 
-BrokenPython is OldModule {
-  fn deal(self, _ordered: [Int], _fills: [Int]) -> Deal { panic("A call of foreign code failed.") }
+Mishap is OldModule {
+  fn deal(self, _ordered: [Int], _fills: [Int]) -> Deal fails glue.LibraryError {
+    match self {
+      :crash => panic("A call of foreign code failed.")
+      :exception(message) => fail glue.LibraryError { message }
+      :wrong_deal(deal) => deal
+    }
+  }
 }
 
-test "if Python crashes, the exit code is 4, and nothing is printed" with scenarios {
-  sim.allow_panics(1)
-  with OldModule = BrokenPython {} {
+fn expect_old_module_to_be_blamed(mishap: Mishap) {
+  if mishap is :crash { sim.allow_panics(1) }
+  with OldModule = mishap {
     with_tool(() => {
       result = run_command("orders fills")
       expect result.exit_code == 4 and result.stdout == ""
+      expect result.stderr.contains("share-out: the old module")
     })
   }
+}
+
+test "if Python crashes, the exit code is 4, and nothing is printed" with scenarios {
+  expect_old_module_to_be_blamed(:crash)
+}
+
+test "whatever goes wrong in Python, the exit code is 4" (mishap: Mishap) with scenarios {
+  expect_old_module_to_be_blamed(mishap)
 }
