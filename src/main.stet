@@ -7,6 +7,7 @@ import csv
 import glue
 import io
 import system
+import tasks
 import ./allocation { Allocation, WrongDeal }
 import ./block { Block, Count }
 import ./input
@@ -50,9 +51,15 @@ fn read_block(options: Options) -> Block {
 }
 
 fn deal(block: Block) -> Allocation {
-  Allocation.by_rotation(block) catch e {
+  claim if succeeds {
+    any Allocation.by_rotation(asked) returned dealt { asked == block and dealt == result }
+  }
+
+  // The call panics if Python's process dies, or if its answer doesn't fit a Deal.
+  tasks.isolated(() => Allocation.by_rotation(block)) catch e {
     message = match e {
       glue.LibraryError(error) => "the old module failed: {error}"
+      tasks.StopReport(stop) => "the old module gave no usable deal: {stop}"
       WrongDeal(wrong) => "the old module's deal is wrong: {wrong.message}"
     }
 
@@ -67,9 +74,7 @@ fn run(options: Options) {
     last read_block(_) returned found and found == block
   }
 
-  claim before search.narrow(start) {
-    last Allocation.by_rotation(_) returned dealt and dealt == start
-  }
+  claim before search.narrow(start) { last deal(_) returned dealt and dealt == start }
 
   claim before report.text(narrowing) {
     last search.narrow(_) returned found and found == narrowing
