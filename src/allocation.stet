@@ -98,6 +98,7 @@ pub fn Allocation.by_rotation(block: Block) -> Allocation {
 }
 
 pub fn Allocation.checked(block: Block, deal: Deal) -> Allocation {
+  claim never panics
   claim succeeds == is_right(deal, block)
   claim if succeeds { result.block == block }
   claim if succeeds { is_as_dealt(result.portions, deal) }
@@ -108,8 +109,14 @@ pub fn Allocation.checked(block: Block, deal: Deal) -> Allocation {
     fail WrongDeal.wrong_shape
   }
 
+  prove every row in deal.lots { row.size == block.fills.size }
+
   // The fills are checked first, since the costs are only known to fit once they're right.
   for at, fill in block.fills {
+    invariant every row in deal.lots {
+      every done in 0..at { 0 <= row[done] <= block.fills[done].lots }
+    }
+
     if deal.lots.any(row => row[at] < 0) { fail WrongDeal.negative_lots }
     if deal.lots.sum(row => i128(row[at])) != fill.lots { fail WrongDeal.fill_not_used_up }
   }
@@ -120,10 +127,12 @@ pub fn Allocation.checked(block: Block, deal: Deal) -> Allocation {
       handed_out(portions, at) == deal.lots[..fund].sum(done => done[at])
     }
 
+    prove every at, count in row { 0 <= count <= block.fills[at].lots }
     quantity = deal.quantities[fund]
-    if row.sum() != quantity { fail WrongDeal.wrong_quantity }
+    if row.sum(count => i128(count)) != quantity { fail WrongDeal.wrong_quantity }
     if quantity > block.orders[fund].lots { fail WrongDeal.beyond_order }
     lots = row.map(count => Lots(count))
+    prove lots.size == block.fills.size
     portions.push(Portion { quantity, lots, cost: cost_of_lots(block, lots) })
   }
 
@@ -132,10 +141,20 @@ pub fn Allocation.checked(block: Block, deal: Deal) -> Allocation {
 }
 
 fn cost_of_lots(block: Block, lots: [Lots]) -> Yen {
+  proved require lots.size == block.fills.size
+  proved require every fill, count in lots { count <= block.fills[fill].lots }
+  claim never panics
   claim result.units == bill(block, lots)
 
   var cost = Yen(0)
-  for fill, count in lots { cost += block.cost_of(fill, count) }
+  for fill, count in lots {
+    invariant 0
+      <= cost.units
+      <= block.fills[..fill].sum(done => done.lots * (done.price.units * block.lot_size))
+
+    cost += block.cost_of(fill, count)
+  }
+
   cost
 }
 
