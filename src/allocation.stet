@@ -79,7 +79,7 @@ spec fn is_right(deal: Deal, block: Block) -> Bool {
 // Has the old module deal out the block.
 pub fn Allocation.by_rotation(block: Block) -> Allocation {
   // It's asked once, about this block's own orders and fills, in their own order.
-  claim OldModule.deal.calls.size <= 1
+  claim OldModule.deal.calls.size == 1
   claim before OldModule.deal(ordered, filled) {
     ordered == block.orders.map(order => Int(order.lots))
       and filled == block.fills.map(fill => Int(fill.lots))

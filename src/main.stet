@@ -11,6 +11,7 @@ import tasks
 import ./allocation { Allocation, WrongDeal }
 import ./block { Block, Count }
 import ./input
+import ./old_module { OldModule }
 import ./report
 import ./search
 
@@ -43,6 +44,16 @@ fn read_csv<T: Owned>(
 }
 
 fn read_block(options: Options) -> Block {
+  // The block is made of all that was read, and with the lot size that it was read with.
+  claim before Block.new(lot_size, orders, fills) {
+    lot_size == options.lot_size
+      and any input.parse_orders(_, size) returned parsed { size == lot_size and parsed == orders }
+      and any input.parse_fills(_, size) returned parsed { size == lot_size and parsed == fills }
+  }
+
+  claim every Block.new(_, _, _) returned block { succeeds and result == block }
+  claim if succeeds { Block.new returned _ }
+
   orders = read_csv(options.orders, text => input.parse_orders(text, options.lot_size))
   fills = read_csv(options.fills, text => input.parse_fills(text, options.lot_size))
   Block.new(options.lot_size, orders, fills) catch problem {
@@ -84,6 +95,7 @@ fn run(options: Options) {
     last report.text(_) returned text and text.bytes == output
   }
 
+  claim OldModule.deal.calls.size <= 1 and io.write_stdout.calls.size <= 1
   claim if succeeds { io.write_stdout returned _ }
   claim never uses Stdout except [io.write_stdout]
 
@@ -94,6 +106,11 @@ fn run(options: Options) {
 }
 
 fn main() -> u8 {
+  // It runs once, and only exits with 0 after that if the whole report was written.
+  claim run.calls.size <= 1
+  claim if run called { (result == 0) == (run returned _) }
+  claim never uses Stdout except [run, cli.read, cli.report]
+
   options = cli.read<Options>("share-out") catch e { return cli.report(e) }
   run(options) catch failure {
     return io.report(failure.fault.exit_code, "share-out: {system.unquoted_line(failure.message)}")
