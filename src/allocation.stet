@@ -175,6 +175,10 @@ pub data Swap { given: Size, taken: Size }
 
 // The cost that passes from the first fund to the second, if they make this swap `times` times.
 pub fn Swap.transfer(self, block: Block, times: Lots) -> Yen {
+  proved require @given < block.fills.size and times * lot_cost(block, @given) <= Int.max_value()
+  proved require @taken < block.fills.size and times * lot_cost(block, @taken) <= Int.max_value()
+  claim never panics
+
   block.cost_of(@given, times) - block.cost_of(@taken, times)
 }
 

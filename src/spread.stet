@@ -35,6 +35,11 @@ pub fn transferred(
   to: Size,
   cost: Yen,
 ) -> List<Purchase> {
+  proved require from < purchases.size and to < purchases.size and from != to
+  proved require Int.min_value() <= purchases[from].cost.units - cost.units <= Int.max_value()
+  proved require Int.min_value() <= purchases[to].cost.units + cost.units <= Int.max_value()
+  claim never panics
+
   purchases[from].cost -= cost
   purchases[to].cost += cost
   purchases
