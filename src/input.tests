@@ -38,3 +38,9 @@ test "shares have to be a positive whole number" {
 }
 
 expect parse_orders("fund,lots\nA,1\n", 100) fails csv.RecordError { column: "shares", .. }
+
+test "an invisible character doesn't hide a name that's blank or repeated" {
+  expect parse_orders("fund,shares\nA,100\nA\u{200b},100\n", 100) fails BadRow { line: 3, .. }
+  expect parse_orders("fund,shares\n\u{200e},100\n", 100) fails BadRow { line: 2, .. }
+  expect parse_fills("fill,shares,price\nF1,1,5\n\u{feff}F1,1,5\n", 1) fails BadRow { line: 3, .. }
+}
