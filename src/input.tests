@@ -44,3 +44,34 @@ test "an invisible character doesn't hide a name that's blank or repeated" {
   expect parse_orders("fund,shares\n\u{200e},100\n", 100) fails BadRow { line: 2, .. }
   expect parse_fills("fill,shares,price\nF1,1,5\n\u{feff}F1,1,5\n", 1) fails BadRow { line: 3, .. }
 }
+
+// What a name may hold, and what someone can read of it in the report. That shows every control
+// character as the same mark.
+table Piece        | typed: Str  | legible: Str {
+  letter           | "A"         | "A"
+  kanji            | "年"        | "年"
+  wide_space       | "\u{3000}"  | ""
+  zero_width_space | "\u{200b}"  | ""
+  byte_order_mark  | "\u{feff}"  | ""
+  soft_hyphen      | "\u{ad}"    | ""
+  selector         | "\u{e0100}" | ""
+  direction_mark   | "\u{200e}"  | ""
+  override         | "\u{202e}"  | ""
+  line_break       | "\n"        | ""
+  escape           | "\u{1b}"    | ""
+  replacement      | "\u{fffd}"  | ""
+}
+
+test "two names are accepted just when each can be read, and they read differently" {
+  names = Piece.all.flat_map(a => Piece.all.map(b => (a.typed + b.typed, a.legible + b.legible)))
+  for (first, first_legible) in names {
+    for (second, second_legible) in names {
+      orders = "fund,shares\n\"{first}\",100\n\"{second}\",100\n"
+      if first_legible == "" or second_legible == "" or first_legible == second_legible {
+        expect parse_orders(orders, 100) fails BadRow { .. }
+      } else {
+        expect parse_orders(orders, 100).map(order => order.fund) == [first, second]
+      }
+    }
+  }
+}
