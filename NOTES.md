@@ -18,7 +18,7 @@
 - An exchange that leaves the spread as it is may also be made, if it brings its two funds' averages closer. So the funds in the middle are evened out too.
 - A fund whose share comes to no lots is listed with no average, and doesn't count in the spread.
 - A block is refused if it has no fills, if more was filled than ordered, or if an order or a fill isn't a positive whole number of lots.
-- A fund or a fill whose name is blank or repeated is refused. Names that differ only in case count as the same, but full-width and half-width letters don't.
+- A fund or a fill whose name is blank or repeated is refused. Case, spaces at either end, and invisible or control characters don't count. Full-width and half-width letters do differ.
 - Columns are found by name, other columns are ignored, and spaces around a cell are dropped. A file in Shift JIS has to be converted first.
 - A price is in yen, is more than 0, and has at most four decimal places. A block may cost up to about 922 trillion yen, which is the most that can be counted exactly.
 - Prices and costs are shown exactly. Averages and spreads are each rounded half up to four places, so a spread may differ by 0.0001 from the difference of the averages that are shown.

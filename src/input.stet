@@ -42,11 +42,22 @@ pub fn parse_fills(text: Str, lot_size: Count) -> List<Fill> {
 
 // A repeated name is most likely a row that was pasted twice, so it's refused and not merged.
 fn add_name(edit names: Set<Text>, name: Str, column: Str, line: Int) {
-  key = unicode.name_key(name)
+  key = unicode.name_key(legible(name))
   if key.is_empty() { fail BadRow { line, problem: "the {column} is blank" } }
   if not names.add(key) {
     fail BadRow { line, problem: "{column} {name} is listed twice" }
   }
+}
+
+// Leaves out the characters that are invisible, and those that the report shows as U+FFFD.
+fn legible(name: Str) -> Text {
+  var kept = ""
+  for c in name.chars {
+    is_hidden = unicode.is_default_ignorable(c) or c.is_unsafe_to_print() or c == '\u{fffd}'
+    if not is_hidden { kept.push_char(c) }
+  }
+
+  kept
 }
 
 fn whole_lots(shares: Count, lot_size: Count, line: Int) -> Count {
