@@ -25,15 +25,15 @@ The report begins like this, and goes on to list the allocations and to reconcil
 
 It exits with 1 for a mistake in a file, 2 for a wrong option or a file that can't be read, 3 if the report couldn't be written, and 4 if the old module fails or deals wrongly.
 
-100 funds and 20,000 fills at half-yen ticks take about a second. The time grows with the square of the number of funds, and of different prices, so 500 funds can take up to a minute, and 2,000 take longer.
+With 20,000 fills at half-yen ticks, 100 funds take about a second, 500 take several, and 2,000 take over two minutes and 1 GB of memory. The search goes over every pair of funds, and over them again until nothing helps, so the time grows at least with the square of their number. It also grows with the square of the number of different prices: 100 funds can take half a minute for just 2,000 fills, if each has a price of its own.
 
 ## What's proved
 **Checked on every run.** Nothing is proved about the Python. Its deal is refused unless each fund is dealt the quantity that was settled, which is no more than it ordered, and every fill is used up exactly.
 
 **Proved,** from the orders and fills as they were read:
 - A block is refused just when it has no fills, is overfilled, or is too large to count.
-- The old module is asked once, and is given this block's own orders and fills, in order. Its deal is accepted just when it passes that check.
-- The search starts from that very deal, and the report is made from the search's result.
+- The old module is asked once, and is given this block's own orders and fills, in order. That check passes every right deal and no wrong one, and no deal can crash it.
+- The search starts from that very deal, and the report is made from the search's result. It's printed once, and a run only exits with 0 if all of it was written.
 - The search ends, and doesn't crash or overflow, even on the costliest block. That doesn't limit its time or its memory.
 
 **Proved,** of the allocation that the search ends with:
@@ -48,6 +48,8 @@ The claims are in src/, beside the code. The lemmas behind them are mostly in sr
 **Only tested:**
 - The old module shares in proportion to the orders, and deals in rotation.
 - The funds in the middle are evened out too. Small blocks are compared with a model that tries every exchange.
-- Reading the files, and laying out the report with the right figure in each place. Nor is it proved that these steps, or the check of the deal, can't crash.
+- Reading the files, and laying out the report with the right figure in each place. Nor is it proved that these steps can't crash.
+- A right deal always goes on to a report, and a failure in Python, even a crash, ends with exit code 4.
+- How the time grows with the number of funds, by test/speed.py.
 
 test/audit.py runs the built program on about 190 blocks, of up to 100 funds and 20,000 fills, and up to the largest cost. For each one, it works out the quantities and the rotation for itself, checks every figure in the printed report, and looks for an exchange that would still narrow the spread.

@@ -75,3 +75,10 @@ test "two names are accepted just when each can be read, and they read different
     }
   }
 }
+
+test "ASCII spaces around a bare cell are dropped, and other spaces and repeated columns refused" {
+  expect parse_orders("fund , shares\n A\t, 100 \n", 100) == [Order { fund: "A", lots: 1 }]
+  expect parse_orders("fund,shares\nA,\u{3000}100\n", 100) fails csv.RecordError { line: 2, .. }
+  expect parse_orders("fund,shares\n \"A\",100\n", 100) fails csv.ParseError { line: 2, .. }
+  expect parse_orders("fund,shares,note,note\nA,100,,\n", 100) fails csv.ParseError { line: 1, .. }
+}
