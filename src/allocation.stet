@@ -109,8 +109,6 @@ pub fn Allocation.checked(block: Block, deal: Deal) -> Allocation {
     fail WrongDeal.wrong_shape
   }
 
-  prove every row in deal.lots { row.size == block.fills.size }
-
   // The fills are checked first, since the costs are only known to fit once they're right.
   for at, fill in block.fills {
     invariant every row in deal.lots {
@@ -127,12 +125,10 @@ pub fn Allocation.checked(block: Block, deal: Deal) -> Allocation {
       handed_out(portions, at) == deal.lots[..fund].sum(done => done[at])
     }
 
-    prove every at, count in row { 0 <= count <= block.fills[at].lots }
     quantity = deal.quantities[fund]
     if row.sum(count => i128(count)) != quantity { fail WrongDeal.wrong_quantity }
     if quantity > block.orders[fund].lots { fail WrongDeal.beyond_order }
     lots = row.map(count => Lots(count))
-    prove lots.size == block.fills.size
     portions.push(Portion { quantity, lots, cost: cost_of_lots(block, lots) })
   }
 

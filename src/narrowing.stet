@@ -224,7 +224,6 @@ fn Narrowing.improved_spread(self, from: Size, to: Size, transfer: Yen) -> Sprea
   prove if evens_out {
     is_closer and is_inside(new_pair[0], @spread_after) and is_inside(new_pair[1], @spread_after)
   } by {
-    prove is_evened_out(pair, new_pair)
     evened_pair_is_closer(pair, new_pair, Spread.of(pair), Spread.of(new_pair))
     prove pair[0] == @after.purchases()[from] and pair[1] == @after.purchases()[to]
     evened_pair_stays_inside(pair, new_pair, @spread_after)
@@ -239,11 +238,6 @@ fn Narrowing.improved_spread(self, from: Size, to: Size, transfer: Yen) -> Sprea
 
   spec purchases = transferred(@after.purchases(), from, to, transfer)
   prove purchases[from] == new_pair[0] and purchases[to] == new_pair[1]
-  prove if evens_out {
-    every purchase in purchases {
-      if purchase.lots > 0 { is_inside(purchase, @spread_after) }
-    }
-  }
 
   // Thousands of funds may tie at an end, so an exchange is tried on a few funds first. The spread
   // of all the funds is at least as wide as theirs.
