@@ -82,3 +82,22 @@ test "ASCII spaces around a bare cell are dropped, and other spaces and repeated
   expect parse_orders("fund,shares\n \"A\",100\n", 100) fails csv.ParseError { line: 2, .. }
   expect parse_orders("fund,shares,note,note\nA,100,,\n", 100) fails csv.ParseError { line: 1, .. }
 }
+
+test "a name that's repeated in the other width is refused" {
+  (first, again) = each(("TOPIX Core", "ＴＯＰＩＸ　Ｃｏｒｅ"), ("年金ファンド", "年金ﾌｧﾝﾄﾞ"))
+  expect parse_orders("fund,shares\n{first},200\nB,200\n{again},200\n", 100) fails BadRow {
+    line: 4,
+    problem: "fund {again} is listed twice",
+  }
+
+  expect parse_fills(
+    "fill,shares,price\nF1,200,500\nF2,200,506\nｆ２,200,506\n",
+    100,
+  ) fails BadRow { line: 4, problem: "fill ｆ２ is listed twice" }
+}
+
+test "voicing marks and inner spaces still tell two names apart" {
+  (first, second) = each(("ﾌｧﾝﾄﾞ", "ファント"), ("TOPIXCore", "ＴＯＰＩＸ　Ｃｏｒｅ"))
+  expect parse_orders("fund,shares\n{first},200\n{second},200\n", 100)
+    == [Order { fund: first, lots: 2 }, Order { fund: second, lots: 2 }]
+}
