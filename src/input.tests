@@ -101,3 +101,63 @@ test "voicing marks and inner spaces still tell two names apart" {
   expect parse_orders("fund,shares\n{first},200\n{second},200\n", 100)
     == [Order { fund: first, lots: 2 }, Order { fund: second, lots: 2 }]
 }
+
+// Several ways to write each of a few signs. Two that read the same are the same sign.
+table Spelling       | typed: Str   | read_as: Str {
+  capital            | "A"          | "a"
+  wide_capital       | "Ａ"         | "a"
+  wide_small         | "ａ"         | "a"
+  bold_capital       | "\u{1d400}"  | "a"
+  kana               | "ト"         | "ト"
+  narrow_kana        | "ﾄ"          | "ト"
+  voiced             | "ド"         | "ド"
+  narrow_voiced      | "ﾄﾞ"         | "ド"
+  mixed_voiced       | "トﾞ"        | "ド"
+  interrupted_voiced | "ﾄ\u{200b}ﾞ" | "ド"
+  company            | "(株)"       | "株"
+  company_sign       | "㈱"         | "株"
+  space              | " "          | " "
+  wide_space         | "\u{3000}"   | " "
+  invisible          | "\u{200b}"   | ""
+}
+
+fn quoted(cell: Str) -> Text { `"` + cell.replace(`"`, `""`) + `"` }
+
+// Each file lists the two names, and must be refused unless they're distinct.
+fn expect_listed_once(first: Str, second: Str, are_distinct: Bool) {
+  orders = "fund,shares\n{quoted(first)},1\n{quoted(second)},1\n"
+  fills = "fill,shares,price\n{quoted(first)},1,5\n{quoted(second)},1,5\n"
+  names: List<Text> = [first.trim(), second.trim()]  // ASCII spaces at a cell's ends are dropped.
+  if are_distinct {
+    expect parse_orders(orders, 1).map(order => order.fund) == names
+    expect parse_fills(fills, 1).map(fill => fill.id) == names
+  } else {
+    problem = "{names[1]} is listed twice"
+    expect parse_orders(orders, 1) fails BadRow { line: 3, problem: "fund {problem}" }
+    expect parse_fills(fills, 1) fails BadRow { line: 3, problem: "fill {problem}" }
+  }
+}
+
+test "two names are the same just when they read the same, however each is spelled" {
+  (start, end) = each(("X", ""), ("", "X"), ("X", "X"))
+  names = Spelling.all.flat_map(a => Spelling.all.map(b => {
+    (start + a.typed + b.typed + end, start + a.read_as + b.read_as + end)
+  }))
+
+  for (first, first_read) in names {
+    for (second, second_read) in names {
+      expect_listed_once(first, second, are_distinct: first_read.trim() != second_read.trim())
+    }
+  }
+}
+
+test "every character is the same as its form in NFKC, in either case" {
+  for code in 0x80..=0x10ffff {
+    c = Char.of(u32(code)) else continue
+    typed = "X{c}"
+    plain = unicode.nfkc(typed)
+    if plain == typed { continue }
+    expect_listed_once(typed, plain, are_distinct: false)
+    expect_listed_once(typed, unicode.fold_full(plain), are_distinct: false)
+  }
+}
