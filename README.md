@@ -11,6 +11,8 @@ Building needs Python 3.11 or later and a C compiler. Keep the folder main.forei
 
 Both files are CSV in UTF-8, with a header row. The orders have the columns `fund` and `shares`. The fills have `fill`, `shares` and `price`, and are listed in the order in which they were made. A lot is 100 shares, unless you give another size, as in `--lot 10`.
 
+A fund or a fill that's listed twice is refused, even in another case or width, as with `年金ファンド` and `年金ﾌｧﾝﾄﾞ`.
+
 The report begins like this, and goes on to list the allocations and to reconcile them with each fill. example/report.txt has all of it.
 
     Funds

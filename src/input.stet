@@ -42,12 +42,16 @@ pub fn parse_fills(text: Str, lot_size: Count) -> List<Fill> {
 
 // A repeated name is most likely a row that was pasted twice, so it's refused and not merged.
 fn add_name(edit names: Set<Text>, name: Str, column: Str, line: Int) {
-  key = unicode.name_key(legible(name))
+  key = key_of(name)
   if key.is_empty() { fail BadRow { line, problem: "the {column} is blank" } }
   if not names.add(key) {
     fail BadRow { line, problem: "{column} {name} is listed twice" }
   }
 }
+
+// Two names are the same if their keys are. The order matters: a hidden character would keep NFKC
+// from joining ﾄ and ﾞ, and NFKC can make capitals and spaces, which name_key then deals with.
+fn key_of(name: Str) -> Text { unicode.name_key(unicode.nfkc(legible(name))) }
 
 // Leaves out the characters that are invisible, and those that the report shows as U+FFFD.
 fn legible(name: Str) -> Text {
