@@ -161,3 +161,61 @@ test "every character is the same as its form in NFKC, in either case" {
     expect_listed_once(typed, unicode.fold_full(plain), are_distinct: false)
   }
 }
+
+// The owner's list, kept apart from the one in the code.
+const totals_to_refuse: List<Text> = [
+  "Total", "Totals", "Subtotal", "Grand total", "Sum", "計", "合計", "小計", "総計", "総合計",
+  "集計",
+]
+
+// The word in each case and width, with spaces or hidden characters around each of its letters.
+fn ways_to_write(word: Str) -> List<Text> {
+  var ways = List<Text>()
+  for cased in [copy word, word.lower_ascii(), word.upper_ascii()] {
+    for is_wide in [false, true] {
+      for gap in ["", " ", "\u{3000}", "\u{a0}", "\u{1680}", "\t", "\u{200b} "] {
+        letters = cased.char_list().filter(c => c != ' ').map(c => {
+          if is_wide and Int(c) < 0x80 { "{Char.of(u32(Int(c) + 0xfee0)) else c}" } else { "{c}" }
+        })
+
+        ways.push(gap + letters.join(gap) + gap)
+      }
+    }
+  }
+
+  ways
+}
+
+// Three rows, of which the one at `position` has this name and these shares.
+fn rows_with(name: Str, position: Size, shares: Int, rest_of_row: Str) -> Text {
+  var rows: List<Text> = ["A,200{rest_of_row}\n", "B,200{rest_of_row}\n"]
+  rows.insert(position, "{quoted(name)},{shares}{rest_of_row}\n")
+  rows.join("")
+}
+
+test "a total's name is refused, however it's written, wherever it is, and whatever its figures" {
+  position = each(0..3)
+  shares = each(100, 400)
+  for name in totals_to_refuse.flat_map(word => ways_to_write(word)) {
+    problem = "{name.trim()} looks like a row of totals"
+    expect parse_orders("fund,shares\n" + rows_with(name, position, shares, ""), 100) fails BadRow {
+      line: position + 2,
+      problem: "fund {problem}",
+    }
+
+    expect parse_fills(
+      "fill,shares,price\n" + rows_with(name, position, shares, ",500"),
+      100,
+    ) fails BadRow { line: position + 2, problem: "fill {problem}" }
+  }
+}
+
+test "a name that only contains a total's is accepted, even if its row adds up the others" {
+  (start, end) = each(("", " Return"), ("会", "年金"), ("X", ""), ("", ":"), ("1 ", ""))
+  for way in totals_to_refuse.flat_map(word => ways_to_write(word)) {
+    name = start + way + end
+    expect parse_orders("fund,shares\n" + rows_with(name, 2, 400, ""), 100)[2].fund == name.trim()
+    expect parse_fills("fill,shares,price\n" + rows_with(name, 2, 400, ",500"), 100)[2].id
+      == name.trim()
+  }
+}
