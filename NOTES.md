@@ -4,7 +4,6 @@
 - **How does the old module settle the quantities?** SPEC.md doesn't say. Here it shares the filled lots in proportion to the orders. Each fund gets its share rounded down, and the lots left over go to the largest remainders, with a tie going to the fund that's listed first.
 - **May one fund end up further out than any was in the rotation?** SPEC.md limits only the gap. So an exchange may raise the worst average, if it raises the best by at least as much. Take funds of 100 and 300 shares, and fills of 200 at ¥500, 100 at ¥508 and 100 at ¥510. The rotation's averages are 500 and 506, and they become 508 and 503.3333. The alternative is to keep every average between the rotation's best and worst, which would leave some spreads wider.
 - **What happens to a fraction of a yen?** A lot can cost one, as 10 shares at ¥999.95 do. Nothing is rounded here, so the costs match exactly, and rounding each fund's bill is left to settlement.
-- **Can a file end with a row of totals?** Here every row is an order or a fill, so a row named Total or 合計 in the orders is a fund, and is dealt half of the block. The alternative is to refuse such names.
 - **How large can a block be?** SPEC.md gives no size, so nothing is refused for the time that it would take. Thousands of funds, or thousands of different prices, can take minutes (README.md has figures). Stopping once the spread is small enough would be quicker, but would break rule 6.
 
 ## Rules that must always hold
@@ -15,6 +14,7 @@
 5. No fund receives more than it ordered.
 6. The search doesn't stop while an exchange of one or two lots between two funds would narrow the gap.
 7. No fund or fill is counted twice because its name was written in two widths.
+8. No row with one of the names of totals, which README.md lists, is ever given shares, or counted as shares bought.
 
 ## Other rules
 - An exchange is one lot for one, or two for two, between two funds.

@@ -11,7 +11,11 @@ Building needs Python 3.11 or later and a C compiler. Keep the folder main.forei
 
 Both files are CSV in UTF-8, with a header row. The orders have the columns `fund` and `shares`. The fills have `fill`, `shares` and `price`, and are listed in the order in which they were made. A lot is 100 shares, unless you give another size, as in `--lot 10`.
 
-A fund or a fill that's listed twice is refused, even in another case or width, as with `年金ファンド` and `年金ﾌｧﾝﾄﾞ`.
+A fund or a fill that's listed twice is refused, even in another case or width, as with `年金ファンド` and `年金ﾌｧﾝﾄﾞ`. So is a row of totals, which is any row whose whole name is one of these, in any case or width, and with or without spaces:
+
+> Total, Totals, Subtotal, Grand total, Sum, 計, 合計, 小計, 総計, 総合計, 集計
+
+A name that only contains one, like `Total Return`, is accepted. A total under any other name isn't noticed, and nor is a file that was cut short.
 
 The report begins like this, and goes on to list the allocations and to reconcile them with each fill. example/report.txt has all of it.
 

@@ -44,10 +44,23 @@ pub fn parse_fills(text: Str, lot_size: Count) -> List<Fill> {
 fn add_name(edit names: Set<Text>, name: Str, column: Str, line: Int) {
   key = key_of(name)
   if key.is_empty() { fail BadRow { line, problem: "the {column} is blank" } }
+  if is_total(key) {
+    fail BadRow { line, problem: "{column} {name} looks like a row of totals" }
+  }
+
   if not names.add(key) {
     fail BadRow { line, problem: "{column} {name} is listed twice" }
   }
 }
+
+// The names of totals, each as its key without spaces. README.md lists them too.
+const total_keys: List<Text> = [
+  "total", "totals", "subtotal", "grandtotal", "sum", "計", "合計", "小計", "総計", "総合計",
+  "集計",
+]
+
+// A file can't say for certain which row is a total, so this goes by the name alone.
+fn is_total(key: Str) -> Bool { total_keys.has(unicode.words(key).join("")) }
 
 // Two names are the same if their keys are. The order matters: a hidden character would keep NFKC
 // from joining ﾄ and ﾞ, and NFKC can make capitals and spaces, which name_key then deals with.
