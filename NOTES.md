@@ -1,10 +1,7 @@
 # Notes
 
 ## Open questions
-- **How does the old module settle the quantities?** SPEC.md doesn't say. Here it shares the filled lots in proportion to the orders. Each fund gets its share rounded down, and the lots left over go to the largest remainders, with a tie going to the fund that's listed first.
-- **May one fund end up further out than any was in the rotation?** SPEC.md limits only the gap. So an exchange may raise the worst average, if it raises the best by at least as much. Take funds of 100 and 300 shares, and fills of 200 at ¥500, 100 at ¥508 and 100 at ¥510. The rotation's averages are 500 and 506, and they become 508 and 503.3333. The alternative is to keep every average between the rotation's best and worst, which would leave some spreads wider.
-- **What happens to a fraction of a yen?** A lot can cost one, as 10 shares at ¥999.95 do. Nothing is rounded here, so the costs match exactly, and rounding each fund's bill is left to settlement.
-- **How large can a block be?** SPEC.md gives no size, so nothing is refused for the time that it would take. Thousands of funds, or thousands of different prices, can take minutes (README.md has figures). Stopping once the spread is small enough would be quicker, but would break rule 6.
+- **Is ト゛ the same as ド and ﾄﾞ?** A tool that widens ﾄﾞ a character at a time may write ト゛, with the free-standing mark U+309B. NFKC takes that for a space and a mark, so here it's another name, and a row that's repeated in that way gets a second share. The alternative is to go beyond NFKC, and join ゛ and ゜ to the kana before them.
 
 ## Rules that must always hold
 1. Each fund receives exactly the quantity that the old module settled, in whole lots.
@@ -17,6 +14,8 @@
 8. No row with one of the names of totals, which README.md lists, is ever given shares, or counted as shares bought.
 
 ## Other rules
+- The filled lots are shared in proportion to the orders. Each fund gets its share rounded down, and the lots left over go to the largest remainders, with a tie going to the fund that's listed first.
+- Only the gap is limited, so the worst average may rise. Averages of 500 and 506 in the rotation can become 508 and 503.3333.
 - An exchange is one lot for one, or two for two, between two funds.
 - An exchange that leaves the spread as it is may also be made, if it brings its two funds' averages closer. So the funds in the middle are evened out too.
 - A fund whose share comes to no lots is listed with no average, and doesn't count in the spread.
@@ -24,5 +23,6 @@
 - A fund or a fill whose name is blank or repeated is refused. Case, spaces at either end, and invisible or control characters don't count, and nor do width and the other forms that Unicode's NFKC makes equal, such as ㈱ and (株). Voicing marks do count, and so does a space inside a name, of either width. Names are printed as they were written.
 - Columns are found by name, and other columns are ignored, though no two may have the same name. ASCII spaces and tabs around a cell are dropped. A full-width space beside a number is refused, and so is a space outside a cell's quotes. A file in Shift JIS has to be converted first.
 - A price is in yen, is more than 0, and has at most four decimal places. A block may cost up to about 922 trillion yen, which is the most that can be counted exactly.
-- Prices and costs are shown exactly. Averages and spreads are each rounded half up to four places, so a spread may differ by 0.0001 from the difference of the averages that are shown.
+- No block is refused for the time that it would take, and the search doesn't stop early.
+- Prices and costs are shown exactly, so a fraction of a yen isn't rounded. Averages and spreads are each rounded half up to four places, so a spread may differ by 0.0001 from the difference of the averages that are shown.
 - The same files always give the same report.
