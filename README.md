@@ -36,6 +36,8 @@ With 20,000 fills at half-yen ticks, 100 funds take about a second, 500 take sev
 ## What's proved
 **Checked on every run.** Nothing is proved about the Python. Its deal is refused unless each fund is dealt the quantity that was settled, which is no more than it ordered, and every fill is used up exactly.
 
+**Proved,** of a file that's accepted: each of its orders or fills was found not to be a total, and not to have the same name as another. Which names count as totals, or as the same, is only tested, and so is that a good file is accepted.
+
 **Proved,** from the orders and fills as they were read:
 - A block is refused just when it has no fills, is overfilled, or is too large to count.
 - The old module is asked once, and is given this block's own orders and fills, in order. That check passes every right deal and no wrong one, and no deal can crash it.

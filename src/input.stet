@@ -18,8 +18,21 @@ BadRow is Shown {
 const trimmed = csv.RecordOptions { trim_cells: true }
 
 pub fn parse_orders(text: Str, lot_size: Count) -> List<Order> {
+  // No order is a row of totals, and no two have the same name.
+  claim if succeeds {
+    every order in result { not is_total(key_of(order.fund)) }
+  }
+
+  claim if succeeds {
+    every j in 0..result.size {
+      every i in 0..j { key_of(result[i].fund) != key_of(result[j].fund) }
+    }
+  }
+
   var rows = csv.named_reader(text, ','), names = Set<Text>(), orders = List<Order>()
   while rows.next() {
+    invariant every order in orders { names.has(key_of(order.fund)) }
+
     row = rows.decode<OrderRow>(trimmed)
     add_name(edit names, row.fund, "fund", rows.line)
     orders.push(Order { fund: row.fund, lots: whole_lots(row.shares, lot_size, rows.line) })
@@ -29,8 +42,21 @@ pub fn parse_orders(text: Str, lot_size: Count) -> List<Order> {
 }
 
 pub fn parse_fills(text: Str, lot_size: Count) -> List<Fill> {
+  // No fill is a row of totals, and no two have the same name.
+  claim if succeeds {
+    every fill in result { not is_total(key_of(fill.id)) }
+  }
+
+  claim if succeeds {
+    every j in 0..result.size {
+      every i in 0..j { key_of(result[i].id) != key_of(result[j].id) }
+    }
+  }
+
   var rows = csv.named_reader(text, ','), names = Set<Text>(), fills = List<Fill>()
   while rows.next() {
+    invariant every fill in fills { names.has(key_of(fill.id)) }
+
     row = rows.decode<FillRow>(trimmed)
     add_name(edit names, row.fill, "fill", rows.line)
     lots = whole_lots(row.shares, lot_size, rows.line)
