@@ -1,7 +1,7 @@
 # Notes
 
 ## Open questions
-- **Is ト゛ the same as ド and ﾄﾞ?** A tool that widens ﾄﾞ a character at a time may write ト゛, with the free-standing mark U+309B. NFKC takes that for a space and a mark, so here it's another name, and a row that's repeated in that way gets a second share. The alternative is to go beyond NFKC, and join ゛ and ゜ to the kana before them.
+None.
 
 ## Rules that must always hold
 1. Each fund receives exactly the quantity that the old module settled, in whole lots.
@@ -10,8 +10,10 @@
 4. The gap between the best and the worst average price is never wider than the rotation's.
 5. No fund receives more than it ordered.
 6. The search doesn't stop while an exchange of one or two lots between two funds would narrow the gap.
-7. No fund or fill is counted twice because its name was written in two widths.
+7. No fund or fill is counted twice because its name was written in two widths. The owner has settled that a free-standing mark isn't a matter of width, so ト゛ is a different name from ド and ﾄﾞ.
 8. No row with one of the names of totals, which README.md lists, is ever given shares, or counted as shares bought.
+9. The funds' amounts, commissions and taxes each add up to exactly the block's, and each is less than a yen from that fund's exact part.
+10. The trades give each fund exactly the shares that the report allocates to it, at the same prices.
 
 ## Other rules
 - The filled lots are shared in proportion to the orders. Each fund gets its share rounded down, and the lots left over go to the largest remainders, with a tie going to the fund that's listed first.
@@ -24,5 +26,10 @@
 - Columns are found by name, and other columns are ignored, though no two may have the same name. ASCII spaces and tabs around a cell are dropped. A full-width space beside a number is refused, and so is a space outside a cell's quotes. A file in Shift JIS has to be converted first.
 - A price is in yen, is more than 0, and has at most four decimal places. A block may cost up to about 922 trillion yen, which is the most that can be counted exactly.
 - No block is refused for the time that it would take, and the search doesn't stop early.
-- Prices and costs are shown exactly, so a fraction of a yen isn't rounded. Averages and spreads are each rounded half up to four places, so a spread may differ by 0.0001 from the difference of the averages that are shown.
+- Prices and costs are shown exactly, so a fraction of a yen isn't rounded, except in the bills. Averages and spreads are each rounded half up to four places, so a spread may differ by 0.0001 from the difference of the averages that are shown.
 - The same files always give the same report.
+- The block is billed as one trade, and each figure is rounded down to the yen before it's used. The amount is what the fills cost. The commission is `percent` of the whole amount and `plus` besides, by the last row of the scale whose `over` is less than the amount, or else the first. The tax is its percentage of the commission.
+- A fund's exact part of the amount is its own cost. Its part of the commission goes by its shares, and of the tax by its whole-yen commission. It's billed each part rounded down, and the yen left over go one each to the largest remainders, with a tie going to the fund that's listed first.
+- Any block that's accepted can be billed, on any scale. `--fees`, `--tax` and `--csv` never change the allocation.
+- A scale is refused unless it has a row, `over` starts at 0 and rises, `plus` is from 0 to a billion, and `percent` is from 0 to 100 with at most four places. It's checked whenever it's given, after the orders and fills and before the search.
+- The tables for booking have no row for a fund that receives nothing, and no row of totals. A fund's trades are merged by price, and go from low to high. Names are exactly as they were read, and are quoted only if they hold a comma, a quote or a line break.
