@@ -15,7 +15,7 @@ A fund or a fill that's listed twice is refused, even in another case or width, 
 
 > Total, Totals, Subtotal, Grand total, Sum, 計, 合計, 小計, 総計, 総合計, 集計
 
-A name that only contains one, like `Total Return`, is accepted. A total under any other name isn't noticed, and nor is a file that was cut short.
+A name that only contains one, like `Total Return`, is accepted. A total under any other name isn't noticed, and nor is a file that was cut short. A name with a free-standing voicing mark, such as `ファント゛`, isn't taken for `ファンド` or `ﾌｧﾝﾄﾞ`, so a row that's repeated in that spelling gets a second share.
 
 The report begins like this, and goes on to list the allocations and to reconcile them with each fill. example/report.txt has all of it.
 

@@ -102,6 +102,11 @@ test "voicing marks and inner spaces still tell two names apart" {
     == [Order { fund: first, lots: 2 }, Order { fund: second, lots: 2 }]
 }
 
+test "a free-standing voicing mark makes another name" {
+  (first, second) = each(("ファント゛", "ファンド"), ("ファント゛", "ﾌｧﾝﾄﾞ"), ("トヒ゜", "トピ"))
+  expect_listed_once(first, second, are_distinct: true)
+}
+
 // Several ways to write each of a few signs. Two that read the same are the same sign.
 table Spelling       | typed: Str   | read_as: Str {
   capital            | "A"          | "a"
