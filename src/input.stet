@@ -1,18 +1,29 @@
-// Reads the orders and the fills from CSV. The files count shares, and the program counts lots.
+// Reads the orders, the fills and the commission scale from CSV. The files count shares, and the
+// program counts lots.
+import big
 import csv
 import unicode
 import ./block { Count, Fill, Order, Price }
+import ./scale { Percent, Plus, Scale, Tier }
 
 data OrderRow { fund: Text, shares: Count }
 data FillRow { fill: Text, shares: Count, price: Price }
+data TierRow { over: big.Integer, percent: Percent, plus: Plus }
 
 OrderRow is csv.Csv
 FillRow is csv.Csv
+TierRow is csv.Csv
 
 pub data BadRow { line: Int, problem: Text }
 
 BadRow is Shown {
   fn text(self) -> Text { "line {@line}: {@problem}" }
+}
+
+pub data EmptyScale {}
+
+EmptyScale is Shown {
+  fn text(self) -> Text { "the scale has no rows" }
 }
 
 const trimmed = csv.RecordOptions { trim_cells: true }
@@ -64,6 +75,24 @@ pub fn parse_fills(text: Str, lot_size: Count) -> List<Fill> {
   }
 
   fills
+}
+
+pub fn parse_scale(text: Str) -> Scale {
+  var rows = csv.named_reader(text, ','), tiers = List<Tier>()
+  while rows.next() {
+    TierRow { over, percent, plus } = rows.decode<TierRow>(trimmed)
+    if tiers.is_empty() and not over.is_zero() {
+      fail BadRow { line: rows.line, problem: "over must be 0 in the first row" }
+    }
+
+    if tiers.last() is some(before) and over.compare(before.over) <= 0 {
+      fail BadRow { line: rows.line, problem: "over must be higher than in the row before" }
+    }
+
+    tiers.push(Tier { over, percent, plus })
+  }
+
+  Scale.of(tiers) else fail EmptyScale {}
 }
 
 // A repeated name is most likely a row that was pasted twice, so it's refused and not merged.

@@ -224,3 +224,43 @@ test "a name that only contains a total's is accepted, even if its row adds up t
       == name.trim()
   }
 }
+
+test "a scale is read as the other files are, up to the ends of its ranges" {
+  scale = parse_scale(
+    "\u{feff}plus,note,over,percent\r\n0,small, 0 ,100\r\n\r\n1000000000,,1,0\r\n5,,20,0.0001\r\n"
+  )
+
+  expect scale.map(tier => "{tier.over} {tier.percent} {tier.plus}")
+    == ["0 100.0000 0", "1 0.0000 1000000000", "20 0.0001 5"]
+}
+
+expect parse_scale(each("", "over,percent,plus\n", "over,percent,plus\n\n")) fails EmptyScale {}
+expect parse_scale("over,percent\n0,1\n") fails csv.RecordError { column: "plus", .. }
+
+test "over starts at 0, and rises" {
+  (overs, line) = each(("1", 2), ("-1 0", 2), ("0 0", 3), ("0 -1", 3), ("0 5 5", 4), ("0 5 4 6", 4))
+  rows = overs.words().map(over => "{over},1,0\n").join("")
+  expect parse_scale("over,percent,plus\n" + rows) fails BadRow { line, .. }
+}
+
+test "a figure in the scale that's out of range, or too fine, is refused" {
+  (row, column) = each(
+    ("1.5,1,0", "over"),
+    (",1,0", "over"),
+    ("1,-0.0001,0", "percent"),
+    ("1,100.0001,0", "percent"),
+    ("1,1.00001,0", "percent"),
+    ("1,1%,0", "percent"),
+    ("1,,0", "percent"),
+    ("1,1,-1", "plus"),
+    ("1,1,1000000001", "plus"),
+    ("1,1,0.5", "plus"),
+    ("1,1,", "plus"),
+  )
+
+  expect parse_scale("over,percent,plus\n0,1,0\n{row}\n") fails csv.RecordError {
+    column,
+    line: 3,
+    ..,
+  }
+}
