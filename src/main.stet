@@ -1,4 +1,4 @@
-// share-out ORDERS FILLS [--lot SHARES]
+// share-out ORDERS FILLS [--lot SHARES] [--fees FEES] [--tax PERCENT]
 //
 // Has the old Python module deal out a block trade, narrows the spread of its average prices, and
 // prints the report.
@@ -9,21 +9,31 @@ import io
 import system
 import tasks
 import ./allocation { Allocation, WrongDeal }
+import ./billing { Bills }
 import ./block { Block, Count }
 import ./input
 import ./old_module { OldModule }
 import ./report
+import ./scale { Percent, Scale }
 import ./search
+
+const default_tax: Percent = 10
 
 // Shares a block trade's fills among funds, so that their average prices nearly match.
 data Options {
   orders: cli.File,       // a CSV file with the columns fund and shares
   fills: cli.File,        // a CSV file with the columns fill, shares and price, in order of time
   lot_size: Count = 100,  // the shares in one lot
-}
+  fees: cli.File?,        // bill the funds, by a CSV file with the columns over, percent and plus
+  tax: Percent?,          // the consumption tax on the commission (10 by default)
+} where tax is none or fees is not none, "--tax needs --fees"
 
 Options is cli.Cli {
-  orders as "ORDERS", fills as "FILLS", lot_size as "--lot SHARES"
+  orders as "ORDERS",
+  fills as "FILLS",
+  lot_size as "--lot SHARES",
+  fees as "--fees FEES",
+  tax as "--tax PERCENT"
 }
 
 table Fault   | exit_code: u8 {
@@ -37,7 +47,7 @@ data Failure { fault: Fault, message: Text }
 
 fn read_csv<T: Owned>(
   file: cli.File,
-  parse: fn(Str) -> T fails csv.ParseError | csv.RecordError | input.BadRow,
+  parse: fn(Str) -> T fails csv.ParseError | csv.RecordError | input.BadRow | input.EmptyScale,
 ) -> T {
   text = io.read_text(file.path()) catch e { fail Failure { fault: :unreadable, message: "{e}" } }
   parse(text) catch e { fail Failure { fault: :bad_input, message: "{file}: {e}" } }
@@ -59,6 +69,10 @@ fn read_block(options: Options) -> Block {
   Block.new(options.lot_size, orders, fills) catch problem {
     fail Failure { fault: :bad_input, message: problem.message }
   }
+}
+
+fn read_scale(options: Options) -> Scale? {
+  read_csv(try options.fees, text => input.parse_scale(text))
 }
 
 fn deal(block: Block) -> Allocation {
@@ -87,20 +101,23 @@ fn run(options: Options) {
 
   claim before search.narrow(start) { last deal(_) returned dealt and dealt == start }
 
-  claim before report.text(narrowing) {
+  claim before report.text(narrowing, _) {
     last search.narrow(_) returned found and found == narrowing
   }
 
   claim before io.write_stdout(output) {
-    last report.text(_) returned text and text.bytes == output
+    last report.text(_, _) returned text and text.bytes == output
   }
 
   claim OldModule.deal.calls.size <= 1 and io.write_stdout.calls.size <= 1
   claim if succeeds { io.write_stdout returned _ }
   claim never uses Stdout except [io.write_stdout]
 
-  narrowing = search.narrow(deal(read_block(options)))
-  io.write_stdout(report.text(narrowing)) catch e {
+  block = read_block(options)
+  fees = read_scale(options)
+  narrowing = search.narrow(deal(block))
+  bills = fees.map(scale => Bills.new(narrowing.after, scale, options.tax else default_tax))
+  io.write_stdout(report.text(narrowing, bills)) catch e {
     fail Failure { fault: :output_lost, message: "the report is incomplete: {e}" }
   }
 }

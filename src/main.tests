@@ -5,10 +5,11 @@ import ./old_module { Deal, OldModule }
 
 const example_orders: Str = embed "../example/orders.csv"
 const example_fills: Str = embed "../example/fills.csv"
+const example_fees: Str = embed "../example/fees.csv"
 const example_report: Str = embed "../example/report.txt"
 
 fn with_tool(scene: fn()) {
-  files = [("orders", example_orders), ("fills", example_fills)]
+  files = [("orders", example_orders), ("fills", example_fills), ("fees", example_fees)]
   scenarios.run(main, autostart: false, files: files.map(x => (x.0, x.1.bytes)), scene)
 }
 
@@ -202,3 +203,99 @@ const report_with_voicing = """
   Total            400        400      201,200         201,200           0
 
   """
+
+test "with a scale, the report ends with the bills" with scenarios {
+  bills = """
+    Bills
+    Fund          Shares     Amount  Commission    Tax     To pay
+    年金ファンド     800  2,004,400      19,372  1,937  2,025,709
+    Topix Core       400  1,002,150       9,686    969  1,012,805
+    Small Cap        300    751,600       7,265    726    759,591
+    Total          1,500  3,758,150      36,323  3,632  3,798,105
+
+    """
+
+  with_tool(() => {
+    expect run_command("orders fills --fees fees")
+      == CommandResult { stdout: "{example_report}\n{bills}" }
+    expect run_command("orders fills --fees fees --tax 0.0028").stdout
+      .ends_with("Total          1,500  3,758,150      36,323    1  3,794,474\n")
+  })
+}
+
+fn write_inputs(orders: Str, fills: Str, tiers: Str) {
+  write_file("orders", "fund,shares\n{orders}")
+  write_file("fills", "fill,shares,price\n{fills}")
+  write_file("fees", "over,percent,plus\n{tiers}")
+}
+
+test "the bills list a fund that receives nothing, with zeros" with scenarios {
+  report = """
+    Funds
+    Fund  Ordered  Received     Cost  Average in rotation  Average now
+    A         100         0        0                    -            -
+    B         900       200  100,100             500.5000     500.5000
+
+    Spread of average prices
+    In rotation  0.0000
+    Now          0.0000
+
+    Allocations
+    Fund  Fill  Shares  Price     Cost
+    B     F1       200  500.5  100,100
+
+    Reconciliation
+    Fill   Price  Filled  Allocated  Cost filled  Cost allocated  Difference
+    F1     500.5     200        200      100,100         100,100           0
+    Total            200        200      100,100         100,100           0
+
+    Bills
+    Fund   Shares   Amount  Commission  Tax   To pay
+    A           0        0           0    0        0
+    B         200  100,100           0    0  100,100
+    Total     200  100,100           0    0  100,100
+
+    """
+
+  with_tool(() => {
+    write_inputs("A,100\nB,900\n", "F1,200,500.5\n", "0,0,0\n")
+    expect run_command("orders fills --fees fees") == CommandResult { stdout: report }
+  })
+}
+
+test "a mistake in the scale is named, before anything is dealt" with scenarios {
+  (tiers, message) = each(
+    ("", "the scale has no rows"),
+    ("1,1,0\n", "line 2: over must be 0 in the first row"),
+    (
+      "0,1.15,0\n5000000,0.7,12500\n1000000,0.9,2500\n",
+      "line 4: over must be higher than in the row before",
+    ),
+    ("0,101,0\n", "percent: must be from 0 to 100, on line 2"),
+    ("0,1,-1\n", "plus: must be from 0 to a billion, on line 2"),
+  )
+
+  with_tool(() => {
+    write_inputs("A,200\nB,200\n", "F1,200,500\nF2,200,506\n", tiers)
+    expect run_command("orders fills --fees fees") == refusal(1, "fees: {message}")
+    expect OldModule.deal never called
+  })
+}
+
+test "a scale that can't be read, or a wrong --tax, exits with 2" with scenarios {
+  (options, message) = each(
+    ("--fees x", `"x": no such file or folder`),
+    ("--tax 10", "--tax needs --fees (see --help)"),
+    ("--fees fees --tax 100.0001", "--tax: must be from 0 to 100 (see --help)"),
+    ("--fees fees --tax -1", "--tax: must be from 0 to 100 (see --help)"),
+    (
+      "--fees fees --tax 8.00001",
+      "--tax has to be a number with at most 4 decimal places (see --help)",
+    ),
+    ("--fees fees --tax 8%", "--tax has to be a number with at most 4 decimal places (see --help)"),
+  )
+
+  with_tool(() => {
+    expect run_command("orders fills {options}") == refusal(2, message)
+  })
+}

@@ -1,17 +1,19 @@
-// The report, as plain text in four sections.
+// The report, as plain text in four sections, and a fifth if there are bills.
 import unicode { Align }
 import ./allocation { Allocation, Portion }
+import ./billing { Bill, Bills }
 import ./block { Block, Count, Yen }
 import ./narrowing { Narrowing }
 
-pub fn text(narrowing: Narrowing) -> Text {
-  sections = [
+pub fn text(narrowing: Narrowing, bills: Bills? = none) -> Text {
+  var sections: List<Text> = [
     funds(narrowing),
     spreads(narrowing),
     allocations(narrowing.after),
     reconciliation(narrowing.after),
   ]
 
+  if bills is some(billed) { sections.push(bills_section(narrowing.after.block, billed)) }
   sections.join("\n")
 }
 
@@ -97,6 +99,18 @@ fn reconciliation(allocation: Allocation) -> Text {
 
   rows.push(["Total", ""] + style.side_by_side(all_filled, all_allocated))
   section("Reconciliation", rows, name_columns: 1)
+}
+
+fn bills_section(block: Block, bills: Bills) -> Text {
+  var rows: List<List<Text>> = [["Fund", "Shares", "Amount", "Commission", "Tax", "To pay"]]
+  for fund, bill in bills.funds { rows.push(bill_row(block.orders[fund].fund, bill)) }
+  rows.push(bill_row("Total", bills.block))
+  section("Bills", rows, name_columns: 1)
+}
+
+fn bill_row(take name: Text, bill: Bill) -> List<Text> {
+  figures = [bill.shares, bill.amount, bill.commission, bill.tax, bill.to_pay()]
+  [name] + figures.map(figure => figure.with_commas())
 }
 
 // The first columns hold names, and the rest hold numbers.
