@@ -1,7 +1,7 @@
-// share-out ORDERS FILLS [--lot SHARES] [--fees FEES] [--tax PERCENT]
+// share-out ORDERS FILLS [--lot SHARES] [--fees FEES] [--tax PERCENT] [--csv TABLE]
 //
 // Has the old Python module deal out a block trade, narrows the spread of its average prices, and
-// prints the report.
+// prints the report, or a table for booking.
 import cli
 import csv
 import glue
@@ -11,13 +11,17 @@ import tasks
 import ./allocation { Allocation, WrongDeal }
 import ./billing { Bills }
 import ./block { Block, Count }
+import ./booking
 import ./input
+import ./narrowing { Narrowing }
 import ./old_module { OldModule }
 import ./report
 import ./scale { Percent, Scale }
 import ./search
 
 const default_tax: Percent = 10
+
+type Table = bills
 
 // Shares a block trade's fills among funds, so that their average prices nearly match.
 data Options {
@@ -26,14 +30,18 @@ data Options {
   lot_size: Count = 100,  // the shares in one lot
   fees: cli.File?,        // bill the funds, by a CSV file with the columns over, percent and plus
   tax: Percent?,          // the consumption tax on the commission (10 by default)
-} where tax is none or fees is not none, "--tax needs --fees"
+  csv: Table?,            // print a table for booking, in place of the report
+}
+  where tax is none or fees is not none, "--tax needs --fees",
+    csv != :bills or fees is not none, "--csv bills needs --fees"
 
 Options is cli.Cli {
   orders as "ORDERS",
   fills as "FILLS",
   lot_size as "--lot SHARES",
   fees as "--fees FEES",
-  tax as "--tax PERCENT"
+  tax as "--tax PERCENT",
+  csv as "--csv TABLE"
 }
 
 table Fault   | exit_code: u8 {
@@ -92,8 +100,17 @@ fn deal(block: Block) -> Allocation {
   }
 }
 
+fn output(options: Options, narrowing: Narrowing, fees: Scale?) -> Text {
+  allocation = narrowing.after
+  bills = fees.map(scale => Bills.new(allocation, scale, options.tax else default_tax))
+  match options.csv {
+    none => report.text(narrowing, bills)
+    some(:bills) => booking.bills_table(allocation.block, bills else panic("--fees was given"))
+  }
+}
+
 fn run(options: Options) {
-  // The report is of the search's result, which started from the old module's deal of the block
+  // The output is of the search's result, which started from the old module's deal of the block
   // that was read. Nothing else is printed.
   claim before Allocation.by_rotation(block) {
     last read_block(_) returned found and found == block
@@ -101,13 +118,11 @@ fn run(options: Options) {
 
   claim before search.narrow(start) { last deal(_) returned dealt and dealt == start }
 
-  claim before report.text(narrowing, _) {
+  claim before output(_, narrowing, _) {
     last search.narrow(_) returned found and found == narrowing
   }
 
-  claim before io.write_stdout(output) {
-    last report.text(_, _) returned text and text.bytes == output
-  }
+  claim before io.write_stdout(bytes) { last output(_, _, _) returned text and text.bytes == bytes }
 
   claim OldModule.deal.calls.size <= 1 and io.write_stdout.calls.size <= 1
   claim if succeeds { io.write_stdout returned _ }
@@ -116,14 +131,14 @@ fn run(options: Options) {
   block = read_block(options)
   fees = read_scale(options)
   narrowing = search.narrow(deal(block))
-  bills = fees.map(scale => Bills.new(narrowing.after, scale, options.tax else default_tax))
-  io.write_stdout(report.text(narrowing, bills)) catch e {
-    fail Failure { fault: :output_lost, message: "the report is incomplete: {e}" }
+  io.write_stdout(output(options, narrowing, fees)) catch e {
+    what = if options.csv is none { "report" } else { "table" }
+    fail Failure { fault: :output_lost, message: "the {what} is incomplete: {e}" }
   }
 }
 
 fn main() -> u8 {
-  // It runs once, and only exits with 0 after that if the whole report was written.
+  // It runs once, and only exits with 0 after that if the whole output was written.
   claim run.calls.size <= 1
   claim if run called { (result == 0) == (run returned _) }
   claim never uses Stdout except [run, cli.read, cli.report]

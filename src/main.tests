@@ -282,9 +282,11 @@ test "a mistake in the scale is named, before anything is dealt" with scenarios 
   })
 }
 
-test "a scale that can't be read, or a wrong --tax, exits with 2" with scenarios {
+test "a scale that can't be read, or a wrong --tax or --csv, exits with 2" with scenarios {
   (options, message) = each(
     ("--fees x", `"x": no such file or folder`),
+    ("--csv bills", "--csv bills needs --fees (see --help)"),
+    ("--fees fees --csv report", "--csv has to be one of bills (see --help)"),
     ("--tax 10", "--tax needs --fees (see --help)"),
     ("--fees fees --tax 100.0001", "--tax: must be from 0 to 100 (see --help)"),
     ("--fees fees --tax -1", "--tax: must be from 0 to 100 (see --help)"),
@@ -297,5 +299,59 @@ test "a scale that can't be read, or a wrong --tax, exits with 2" with scenarios
 
   with_tool(() => {
     expect run_command("orders fills {options}") == refusal(2, message)
+  })
+}
+
+fn bills_table(rows: Str) -> CommandResult {
+  CommandResult { stdout: "fund,shares,amount,commission,tax,to_pay\n{rows}" }
+}
+
+test "the table of bills leaves out a fund that receives nothing" with scenarios {
+  sato = `"Sato, Kato ""A"""`
+  with_tool(() => {
+    write_inputs(
+      "Tiny,1\n{sato},20\nB,20\nC,20\n",
+      "F1,1,100.6\nF2,1,200.6\nF3,1,300.7\n",
+      "0,0,50\n",
+    )
+    expect run_command("orders fills --lot 1 --fees fees --csv bills")
+      == bills_table("{sato},1,100,17,2,119\nB,1,200,17,2,219\nC,1,301,16,1,318\n")
+
+    // A fund that receives shares keeps its row, even with nothing to pay.
+    write_inputs("A,1\n", "F1,1,0.5\n", "0,0,0\n")
+    expect run_command("orders fills --lot 1 --fees fees --csv bills")
+      == bills_table("A,1,0,0,0,0\n")
+  })
+}
+
+test "among equal funds, the spare yen go to the first" with scenarios {
+  with_tool(() => {
+    write_inputs("A,100\nB,100\nC,100\nD,100\n", "F1,400,2500.0024\n", "0,0,535\n1000000,0,640\n")
+    expect run_command("orders fills --fees fees --tax 8 --csv bills") == bills_table("""
+      A,100,250000,134,11,250145
+      B,100,250000,134,11,250145
+      C,100,250000,134,10,250144
+      D,100,250000,133,10,250143
+
+      """)
+  })
+}
+
+test "the costliest block can be billed on the dearest scale" with scenarios {
+  with_tool(() => {
+    write_inputs("A,1\nB,1\n", "F1,1,922337203685477.5806\nF2,1,0.0001\n", "0,100,1000000000\n")
+    expect run_command("orders fills --lot 1 --fees fees --tax 100 --csv bills") == bills_table("""
+      A,1,922337203685477,461169101842739,461169101842739,1844675407370955
+      B,1,0,461169101842738,461169101842738,922338203685476
+
+      """)
+  })
+}
+
+test "a table that can't be written exits with 3" with scenarios {
+  with_tool(() => {
+    process = start_command("orders fills --fees fees --csv bills")
+    process.close_output()
+    expect process.wait_for_exit(1m) == 3
   })
 }
