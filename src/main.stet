@@ -21,7 +21,7 @@ import ./search
 
 const default_tax: Percent = 10
 
-type Table = bills
+type Table = bills | trades
 
 // Shares a block trade's fills among funds, so that their average prices nearly match.
 data Options {
@@ -106,6 +106,7 @@ fn output(options: Options, narrowing: Narrowing, fees: Scale?) -> Text {
   match options.csv {
     none => report.text(narrowing, bills)
     some(:bills) => booking.bills_table(allocation.block, bills else panic("--fees was given"))
+    some(:trades) => booking.trades_table(allocation)
   }
 }
 

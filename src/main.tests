@@ -277,7 +277,10 @@ test "a mistake in the scale is named, before anything is dealt" with scenarios 
 
   with_tool(() => {
     write_inputs("A,200\nB,200\n", "F1,200,500\nF2,200,506\n", tiers)
-    expect run_command("orders fills --fees fees") == refusal(1, "fees: {message}")
+    for table in ["", " --csv bills", " --csv trades"] {
+      expect run_command("orders fills --fees fees{table}") == refusal(1, "fees: {message}")
+    }
+
     expect OldModule.deal never called
   })
 }
@@ -286,7 +289,9 @@ test "a scale that can't be read, or a wrong --tax or --csv, exits with 2" with 
   (options, message) = each(
     ("--fees x", `"x": no such file or folder`),
     ("--csv bills", "--csv bills needs --fees (see --help)"),
-    ("--fees fees --csv report", "--csv has to be one of bills (see --help)"),
+    ("--fees fees --csv report", "--csv has to be one of bills, trades (see --help)"),
+    ("--csv trades --fees x", `"x": no such file or folder`),
+    ("--csv trades --tax 8", "--tax needs --fees (see --help)"),
     ("--tax 10", "--tax needs --fees (see --help)"),
     ("--fees fees --tax 100.0001", "--tax: must be from 0 to 100 (see --help)"),
     ("--fees fees --tax -1", "--tax: must be from 0 to 100 (see --help)"),
@@ -349,9 +354,35 @@ test "the costliest block can be billed on the dearest scale" with scenarios {
 }
 
 test "a table that can't be written exits with 3" with scenarios {
+  table = each("bills", "trades")
   with_tool(() => {
-    process = start_command("orders fills --fees fees --csv bills")
+    process = start_command("orders fills --fees fees --csv {table}")
     process.close_output()
     expect process.wait_for_exit(1m) == 3
+  })
+}
+
+fn trades_table(rows: Str) -> CommandResult {
+  CommandResult { stdout: "fund,price,shares\n{rows}" }
+}
+
+test "the trades are listed by fund and then by price, with or without a scale" with scenarios {
+  fees = each("", " --fees fees")
+  with_tool(() => {
+    write_inputs(
+      "B,400\nA,400\n",
+      "F1,200,1000.5\nF2,200,999\nF3,200,1000.5\nF4,200,999\n",
+      "0,1,0\n",
+    )
+    expect run_command("orders fills --csv trades{fees}")
+      == trades_table("B,999.0000,200\nB,1000.5000,200\nA,999.0000,200\nA,1000.5000,200\n")
+  })
+}
+
+test "the trades quote a name, and leave out a fund that receives nothing" with scenarios {
+  with_tool(() => {
+    write_inputs("Tiny,1000\n\"年金,\nﾌｧﾝﾄﾞ\",9000\n", "F1,2000,0.0001\n", "")
+    expect run_command("orders fills --lot 1000 --csv trades")
+      == trades_table("\"年金,\nﾌｧﾝﾄﾞ\",0.0001,2000\n")
   })
 }
