@@ -27,8 +27,7 @@ def shown(amount):
     return f"{yen:,}.{fraction:04}"
 
 
-def run(orders, fills, lot):
-    """Returns the report's sections, each as rows of cells without its title."""
+def output(orders, fills, lot, *options):
     with open("orders.csv", "w") as file:
         file.write("fund,shares\n")
         file.writelines(f"{fund},{shares}\n" for fund, shares in orders.items())
@@ -36,8 +35,13 @@ def run(orders, fills, lot):
         file.write("fill,shares,price\n")
         file.writelines(f"{fill},{shares},{price}\n" for fill, (shares, price) in fills.items())
 
-    command = [os.environ["PROGRAM"], "orders.csv", "fills.csv", "--lot", str(lot)]
-    report = subprocess.run(command, check=True, stdout=subprocess.PIPE, text=True, timeout=120).stdout
+    command = [os.environ["PROGRAM"], "orders.csv", "fills.csv", "--lot", str(lot), *options]
+    return subprocess.run(command, check=True, stdout=subprocess.PIPE, timeout=120).stdout.decode()
+
+
+def run(orders, fills, lot, *options):
+    """Returns the report's sections, each as rows of cells without its title."""
+    report = output(orders, fills, lot, *options)
     return [[line.split() for line in section.splitlines()[1:]] for section in report.split("\n\n")]
 
 
@@ -155,9 +159,53 @@ def shown_average(hand):
     return shown(average(hand)) if hand else "-"
 
 
+def in_whole_yen(figure, exact_parts):
+    """Shares out a figure of the block's bill, and checks rule 9 of NOTES.md on the way."""
+    parts = [math.floor(exact) for exact in exact_parts]
+    while sum(parts) < figure:
+        remainders = [exact - part for exact, part in zip(exact_parts, parts)]
+        parts[remainders.index(max(remainders))] += 1
+    assert sum(parts) == figure and all(abs(part - exact) < 1 for part, exact in zip(parts, exact_parts))
+    return parts
+
+
+def some_percent(rng):
+    return Decimal(rng.choice([0, 1, 10**6, rng.randint(0, 10**4), rng.randint(0, 10**6)])).scaleb(-4)
+
+
+def audit_bills(orders, fills, lot, report, shares, costs):
+    """Bills the block on a scale whose tiers may begin right at its amount."""
+    amount = math.floor(sum(costs))
+    rng = random.Random(amount)
+    overs = {0, *rng.sample([amount // 2, max(amount - 1, 0), amount, amount + 1, 10**20], rng.randint(0, 4))}
+    tiers = [(over, some_percent(rng), rng.choice([0, 1, rng.randint(0, 9999), 10**9])) for over in sorted(overs)]
+    tax_rate = rng.choice([None, some_percent(rng)])
+    with open("fees.csv", "w") as file:
+        file.write("over,percent,plus\n")
+        file.writelines(f"{over},{percent},{plus}\n" for over, percent, plus in tiers)
+
+    _, percent, plus = max((tier for tier in tiers if tier[0] < amount), default=tiers[0])
+    commission = amount * Fraction(percent) // 100 + plus
+    tax = commission * Fraction(10 if tax_rate is None else tax_rate) // 100
+    amounts = in_whole_yen(amount, costs)
+    commissions = in_whole_yen(commission, [Fraction(commission * own, sum(shares)) for own in shares])
+    taxes = in_whole_yen(tax, [Fraction(tax * own, commission) if own else 0 for own in commissions])
+    rows = [(fund, own, *bill, sum(bill)) for fund, own, *bill in zip(orders, shares, amounts, commissions, taxes)]
+    total = ("Total", sum(shares), amount, commission, tax, amount + commission + tax)
+
+    options = ["--fees", "fees.csv"] + ([] if tax_rate is None else ["--tax", str(tax_rate)])
+    *same_report, bills = run(orders, fills, lot, *options)
+    assert same_report == report
+    assert bills[1:] == [[name, *(f"{int(figure):,}" for figure in figures)] for name, *figures in [*rows, total]]
+    assert output(orders, fills, lot, *options, "--csv", "bills") == "fund,shares,amount,commission,tax,to_pay\n" + "".join(
+        ",".join(map(str, row)) + "\n" for row in rows if row[1] > 0
+    )
+
+
 def audit(orders, fills, lot):
     """Checks the rules in NOTES.md, and returns the funds' hands before and after."""
-    funds, spreads, allocations, reconciliation = run(orders, fills, lot)
+    report = run(orders, fills, lot)
+    funds, spreads, allocations, reconciliation = report
 
     received, paid, used = Counter(), Counter(), Counter()
     hands = {fund: Counter() for fund in orders}
@@ -193,6 +241,11 @@ def audit(orders, fills, lot):
     assert spreads == [["In", "rotation", shown(spread(before))], ["Now", shown(spread(after))]]
     assert spread(after) <= spread(before)
     assert (exchange := narrowing_exchange(after)) is None, exchange
+
+    audit_bills(orders, fills, lot, report, [received[fund] for fund in orders], [paid[fund] for fund in orders])
+    assert output(orders, fills, lot, "--csv", "trades") == "fund,price,shares\n" + "".join(
+        f"{fund},{Decimal(price).scaleb(-4)},{hand[price] * lot}\n" for fund, hand in hands.items() for price in sorted(hand)
+    )
     return before, after
 
 
