@@ -1,8 +1,8 @@
 // The block's bill, and each fund's part of it.
-import ./allocation { Allocation }
-import ./apportion { in_proportion, round_parts }
-import ./block { Yen }
-import ./scale { Percent, Scale, commission_on, percentage_of }
+import ./allocation { Allocation, shares_fit }
+import ./apportion { are_in_proportion, are_rounded_fairly, in_proportion, round_parts }
+import ./block { Yen, total_cost }
+import ./scale { Percent, Scale, commission_on, is_commission, is_percentage, percentage_of }
 
 // Its figures are in whole yen.
 pub data Bill { shares: Int, amount: Int, commission: Int, tax: Int }
@@ -13,6 +13,57 @@ pub fn Bill.to_pay(self) -> Int { @amount + @commission + @tax }
 pub data Bills { block: Bill, funds: List<Bill> }
 
 pub fn Bills.new(allocation: Allocation, scale: Scale, tax_rate: Percent) -> Bills {
+  claim never panics
+  claim result.funds.size == allocation.portions.size
+
+  // The block is billed as one trade.
+  claim result.block.amount == total_cost(allocation.block) / 10_000
+  claim is_commission(result.block.commission, result.block.amount, scale)
+  claim is_percentage(result.block.tax, result.block.commission, tax_rate)
+
+  // The funds' bills add up to the block's.
+  claim result.funds.sum(bill => bill.shares) == result.block.shares
+  claim result.funds.sum(bill => bill.amount) == result.block.amount
+  claim result.funds.sum(bill => bill.commission) == result.block.commission
+  claim result.funds.sum(bill => bill.tax) == result.block.tax
+
+  // Each figure is the fund's exact part, rounded by the largest remainders.
+  claim every fund, portion in allocation.portions {
+    result.funds[fund].shares == portion.quantity * allocation.block.lot_size
+  }
+
+  claim are_rounded_fairly(
+    result.funds.map(bill => bill.amount),
+    allocation.portions.map(portion => portion.cost.units),
+    10_000,
+  )
+
+  claim are_in_proportion(
+    result.funds.map(bill => bill.commission),
+    result.block.commission,
+    result.funds.map(bill => bill.shares),
+  )
+
+  claim are_in_proportion(
+    result.funds.map(bill => bill.tax),
+    result.block.tax,
+    result.funds.map(bill => bill.commission),
+  )
+
+  // A fund that receives nothing pays nothing, so the table that leaves it out loses no yen.
+  claim every bill in result.funds {
+    if bill.shares == 0 { bill.amount == 0 and bill.commission == 0 and bill.tax == 0 }
+  }
+
+  // No figure is negative, and what's to pay can be counted.
+  claim every bill in result.funds + [result.block] {
+    bill.amount >= 0
+      and bill.commission >= 0
+      and bill.tax >= 0
+      and bill.amount + bill.commission + bill.tax <= Int.max_value()
+  }
+
+  proof shares_fit(allocation)
   Allocation { block, portions } = allocation
   amount = portions.sum(portion => portion.cost).to_int(:down)
   commission = commission_on(amount, scale)
@@ -22,13 +73,22 @@ pub fn Bills.new(allocation: Allocation, scale: Scale, tax_rate: Percent) -> Bil
   amounts = round_parts(portions.map(portion => i128(portion.cost.units)), Yen(1).units)
   commissions = in_proportion(commission, shares)
   taxes = in_proportion(tax, commissions)
-  Bills {
-    block: Bill { shares: shares.sum(), amount, commission, tax },
-    funds: List.filled_by(portions.size, fund => Bill {
-      shares: shares[fund],
-      amount: amounts[fund],
-      commission: commissions[fund],
-      tax: taxes[fund],
-    }),
+  funds = List.filled_by(portions.size, fund => Bill {
+    shares: shares[fund],
+    amount: amounts[fund],
+    commission: commissions[fund],
+    tax: taxes[fund],
+  })
+
+  proof {
+    prove funds.map(bill => bill.shares) == shares
+    prove funds.map(bill => bill.amount) == amounts
+    prove funds.map(bill => bill.commission) == commissions
+    prove funds.map(bill => bill.tax) == taxes
+    prove every fund in 0..portions.size {
+      amounts[fund] <= amount and commissions[fund] <= commission and taxes[fund] <= tax
+    }
   }
+
+  Bills { block: Bill { shares: shares.sum(), amount, commission, tax }, funds }
 }

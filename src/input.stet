@@ -78,6 +78,11 @@ pub fn parse_fills(text: Str, lot_size: Count) -> List<Fill> {
 }
 
 pub fn parse_scale(text: Str) -> Scale {
+  claim if succeeds { result[0].over.value() == 0 }
+  claim if succeeds {
+    every at in 1..result.size { result[at - 1].over.value() < result[at].over.value() }
+  }
+
   var rows = csv.named_reader(text, ','), tiers = List<Tier>()
   while rows.next() {
     TierRow { over, percent, plus } = rows.decode<TierRow>(trimmed)

@@ -101,6 +101,36 @@ fn deal(block: Block) -> Allocation {
 }
 
 fn output(options: Options, narrowing: Narrowing, fees: Scale?) -> Text {
+  // The report and the tables are of the same allocation, and so are the bills in them.
+  claim before Bills.new(billed, scale, tax_rate) {
+    billed == narrowing.after and fees == scale and tax_rate == (options.tax else 10)
+  }
+
+  claim before report.text(reported, bills) {
+    reported == narrowing
+      and if fees is none {
+        bills is none
+      } else {
+        last Bills.new(_, _, _) returned made and bills == made
+      }
+  }
+
+  claim before booking.bills_table(block, bills) {
+    block == narrowing.after.block and last Bills.new(_, _, _) returned made and bills == made
+  }
+
+  claim before booking.trades_table(booked) { booked == narrowing.after }
+
+  // The result is the one that was asked for.
+  claim if options.csv is none { last report.text(_, _) returned text and text == result }
+  claim if options.csv == :bills {
+    last booking.bills_table(_, _) returned text and text == result
+  }
+
+  claim if options.csv == :trades {
+    last booking.trades_table(_) returned text and text == result
+  }
+
   allocation = narrowing.after
   bills = fees.map(scale => Bills.new(allocation, scale, options.tax else default_tax))
   match options.csv {
@@ -119,8 +149,10 @@ fn run(options: Options) {
 
   claim before search.narrow(start) { last deal(_) returned dealt and dealt == start }
 
-  claim before output(_, narrowing, _) {
-    last search.narrow(_) returned found and found == narrowing
+  claim before output(given, narrowing, fees) {
+    given == options
+      and (last search.narrow(_) returned found and found == narrowing)
+      and (last read_scale(_) returned scale and scale == fees)
   }
 
   claim before io.write_stdout(bytes) { last output(_, _, _) returned text and text.bytes == bytes }

@@ -52,3 +52,39 @@ proof fn bill_follows_one_fill(block: Block, lots: [Lots], new_lots: [Lots], fil
   claim bill(block, new_lots)
     == bill(block, lots) + (new_lots[fill] - lots[fill]) * lot_cost(block, fill)
 }
+
+// Every share costs at least one unit, so the shares can be counted if their cost can.
+pub proof fn shares_fit(allocation: Allocation) {
+  spec lot_size = allocation.block.lot_size
+  claim every portion in allocation.portions {
+    0 <= portion.quantity * lot_size <= portion.cost.units
+      and (portion.quantity > 0 or portion.cost.units == 0)
+  }
+
+  claim 0
+    < allocation.portions.sum(portion => portion.quantity * lot_size)
+    <= total_cost(allocation.block)
+
+  prove every portion in allocation.portions {
+    0 <= portion.quantity * lot_size <= portion.cost.units
+      and (portion.quantity > 0 or portion.cost.units == 0)
+  } by {
+    shares_within_bill(allocation.block, portion.lots)
+  }
+
+  some_fund_has_lots(allocation)
+  sum_le(allocation.portions, portion => portion.quantity * lot_size, portion => portion.cost.units)
+}
+
+proof fn shares_within_bill(block: Block, lots: [Lots]) {
+  require lots.size <= block.fills.size
+  claim 0 <= lots.sum() * block.lot_size <= bill(block, lots)
+  claim lots.sum() > 0 or bill(block, lots) == 0
+
+  if lots.size > 0 {
+    last = lots.size - 1
+    shares_within_bill(block, lots[..last])
+    prove bill(block, lots) == bill(block, lots[..last]) + lots[last] * lot_cost(block, last)
+    mul_monotonic(block.lot_size, lot_cost(block, last), lots[last])
+  }
+}
