@@ -71,9 +71,6 @@ pub proof fn shares_fit(allocation: Allocation) {
   } by {
     shares_within_bill(allocation.block, portion.lots)
   }
-
-  some_fund_has_lots(allocation)
-  sum_le(allocation.portions, portion => portion.quantity * lot_size, portion => portion.cost.units)
 }
 
 proof fn shares_within_bill(block: Block, lots: [Lots]) {
@@ -85,6 +82,5 @@ proof fn shares_within_bill(block: Block, lots: [Lots]) {
     last = lots.size - 1
     shares_within_bill(block, lots[..last])
     prove bill(block, lots) == bill(block, lots[..last]) + lots[last] * lot_cost(block, last)
-    mul_monotonic(block.lot_size, lot_cost(block, last), lots[last])
   }
 }

@@ -24,7 +24,5 @@ proof fn enough_remainders(ranked: [Int], bottom: Int) {
   yen = ranked.sum() / bottom
   if yen > 0 and ranked[yen - 1] == 0 {
     sum_bounds(ranked[..yen - 1], remainder => remainder, 0, bottom)
-    sum_bounds(ranked[yen - 1..], remainder => remainder, 0, 0)
-    prove ranked.sum() == ranked[..yen - 1].sum() + ranked[yen - 1..].sum()
   }
 }
