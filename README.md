@@ -29,19 +29,41 @@ The report begins like this, and goes on to list the allocations and to reconcil
     In rotation  5.5417
     Now          0.1667
 
-It exits with 1 for a mistake in a file, 2 for a wrong option or a file that can't be read, 3 if the report couldn't be written, and 4 if the old module fails or deals wrongly.
+It exits with 1 for a mistake in a file, 2 for a wrong option or a file that can't be read, 3 if the report or table couldn't be written, and 4 if the old module fails or deals wrongly.
 
 With 20,000 fills at half-yen ticks, 100 funds take about a second, 500 take several, and 2,000 take over two minutes and 1 GB of memory. The search goes over every pair of funds, and over them again until nothing helps, so the time grows at least with the square of their number. It also grows with the square of the number of different prices: 100 funds can take half a minute for just 2,000 fills, if each has a price of its own.
+
+## Bills and booking
+    tmp/main example/orders.csv example/fills.csv --fees example/fees.csv
+
+`--fees` names a commission scale, which is a CSV file with the columns `over`, `percent` and `plus`. `over` is whole yen, starts at 0 and rises from row to row. `plus` is whole yen, up to a billion. `percent` is from 0 to 100, with at most four decimal places. So is `--tax`, the consumption tax, which needs `--fees` and is 10 by default.
+
+The block is billed as one trade, and each figure is rounded down to the yen before it's used. The commission is `percent` of the whole amount and `plus` besides, by the last row whose `over` is less than the amount, or else the first. The report then ends with the bills:
+
+    Bills
+    Fund          Shares     Amount  Commission    Tax     To pay
+    年金ファンド     800  2,004,400      19,372  1,937  2,025,709
+    Topix Core       400  1,002,150       9,686    969  1,012,805
+    Small Cap        300    751,600       7,265    726    759,591
+    Total          1,500  3,758,150      36,323  3,632  3,798,105
+
+A fund's amount goes by its own cost, its commission by its shares, and its tax by its whole-yen commission. Each is rounded down, and the yen left over go to the largest remainders, with a tie to the fund that's listed first.
+
+`--csv` prints one table in place of the report:
+- `--csv bills` has the columns `fund,shares,amount,commission,tax,to_pay`, and needs `--fees`.
+- `--csv trades` has `fund,price,shares`, with a row for each price at which a fund receives shares, from low to high.
+
+Neither has a row of totals, or one for a fund that receives nothing. They're meant for a program to read, and names are exactly as they were read, so a spreadsheet would take a name that starts with `=` for a formula.
 
 ## What's proved
 **Checked on every run.** Nothing is proved about the Python. Its deal is refused unless each fund is dealt the quantity that was settled, which is no more than it ordered, and every fill is used up exactly.
 
-**Proved,** of a file that's accepted: each of its orders or fills was found not to be a total, and not to have the same name as another. Which names count as totals, or as the same, is only tested, and so is that a good file is accepted.
+**Proved,** of a file that's accepted: each of its orders or fills was found not to be a total, and not to have the same name as another. Which names count as totals, or as the same, is only tested, and so is that a good file is accepted. In a scale that's accepted, `over` starts at 0 and rises.
 
 **Proved,** from the orders and fills as they were read:
 - A block is refused just when it has no fills, is overfilled, or is too large to count.
 - The old module is asked once, and is given this block's own orders and fills, in order. That check passes every right deal and no wrong one, and no deal can crash it.
-- The search starts from that very deal, and the report is made from the search's result. It's printed once, and a run only exits with 0 if all of it was written.
+- The search starts from that very deal, and the report, the bills and the tables are made from the search's result. The one report or table that was asked for is printed once, and a run only exits with 0 if all of it was written.
 - The search ends, and doesn't crash or overflow, even on the costliest block. That doesn't limit its time or its memory.
 
 **Proved,** of the allocation that the search ends with:
@@ -51,13 +73,20 @@ With 20,000 fills at half-yen ticks, 100 funds take about a second, 500 take sev
 - Both spreads are the true gaps between the best and worst averages, and the new one is never wider than the rotation's. They're compared as exact fractions, and it's proved that averages and spreads are then rounded half up.
 - No exchange of one lot for one, or two for two, between any two funds would narrow the spread.
 
+**Proved,** of that allocation's bills and trades, before they're laid out:
+- The block's amount, commission and tax follow the rules above, for the scale as it was read and the tax rate that was given. Working out the bills doesn't crash or overflow, for any block and scale.
+- The funds' amounts, commissions and taxes each add up to exactly the block's. Each is less than a yen from the fund's exact part, and the spare yen go to the largest remainders, with a tie to the first listed.
+- No figure is negative, and a fund that receives nothing pays nothing.
+- A fund's trades have just the prices that it was allocated, once each and from low to high, and each has exactly its shares at that price.
+
 The claims are in src/, beside the code. The lemmas behind them are mostly in src/proofs/.
 
 **Only tested:**
 - The old module shares in proportion to the orders, and deals in rotation.
 - The funds in the middle are evened out too. Small blocks are compared with a model that tries every exchange.
-- Reading the files, and laying out the report with the right figure in each place. Nor is it proved that these steps can't crash.
+- Reading the files, and laying out the report and the tables with the right figure and name in each place, including each fund's sum to pay. Nor is it proved that these steps, or merging the trades, can't crash.
+- Which scales and options are refused, and with which exit code.
 - A right deal always goes on to a report, and a failure in Python, even a crash, ends with exit code 4.
 - How the time grows with the number of funds, by test/speed.py.
 
-test/audit.py runs the built program on about 190 blocks, of up to 100 funds and 20,000 fills, and up to the largest cost. For each one, it works out the quantities and the rotation for itself, checks every figure in the printed report, and looks for an exchange that would still narrow the spread.
+test/audit.py runs the built program on about 190 blocks, of up to 100 funds and 20,000 fills, and up to the largest cost. For each one, it works out the quantities and the rotation for itself, checks every figure in the printed report, and looks for an exchange that would still narrow the spread. It also bills each block on a scale of its own, and checks the Bills section and both tables.
