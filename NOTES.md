@@ -1,7 +1,7 @@
 # Notes
 
 ## Open questions
-None.
+1. What should happen if the block's commission is too small to give every fund the minimum? A commission of 36,323 can't cover three funds at 12,109 each. Billing each the minimum would collect more than the block's commission, against rule 9, and billing less would break rule 11. So for now the run is refused, and the message gives the highest minimum that would do. The owner might rather raise the block's commission, or lower the minimum for that block.
 
 ## Rules that must always hold
 1. Each fund receives exactly the quantity that the old module settled, in whole lots.
@@ -14,6 +14,8 @@ None.
 8. No row with one of the names of totals, which README.md lists, is ever given shares, or counted as shares bought.
 9. The funds' amounts, commissions and taxes each add up to exactly the block's, and each is less than a yen from that fund's exact part.
 10. The trades give each fund exactly the shares that the report allocates to it, at the same prices.
+11. No fund that receives shares is billed less commission than the minimum.
+12. A fund that receives nothing pays nothing.
 
 ## Other rules
 - The filled lots are shared in proportion to the orders. Each fund gets its share rounded down, and the lots left over go to the largest remainders, with a tie going to the fund that's listed first.
@@ -29,7 +31,9 @@ None.
 - Prices and costs are shown exactly, so a fraction of a yen isn't rounded, except in the bills. Averages and spreads are each rounded half up to four places, so a spread may differ by 0.0001 from the difference of the averages that are shown.
 - The same files always give the same report.
 - The block is billed as one trade, and each figure is rounded down to the yen before it's used. The amount is what the fills cost. The commission is `percent` of the whole amount and `plus` besides, by the last row of the scale whose `over` is less than the amount, or else the first. The tax is its percentage of the commission.
-- A fund's exact part of the amount is its own cost. Its part of the commission goes by its shares, and of the tax by its whole-yen commission. It's billed each part rounded down, and the yen left over go one each to the largest remainders, with a tie going to the fund that's listed first.
-- Any block that's accepted can be billed, on any scale. `--fees`, `--tax` and `--csv` never change the allocation.
+- A fund's exact part of the amount is its own cost. Its part of the commission goes by its shares, subject to the minimum, and of the tax by its whole-yen commission. It's billed each part rounded down, and the yen left over go one each to the largest remainders, with a tie going to the fund that's listed first.
+- If a fund receives shares, and its exact part of the commission is below `--minimum`, the minimum becomes its exact part. The rest goes to the other funds by their shares, and so on until none is below. The minimum is whole yen before tax, from 0 to a billion, and is 0 by default. It needs `--fees`, even if it's 0.
+- Any block that's accepted can be billed, on any scale, unless its commission is less than the minimum times the number of funds that receive shares. That's refused as a wrong `--minimum`, with exit code 2, after the deal and before the search. `--csv trades` has no bills, so it isn't refused.
+- `--fees`, `--tax`, `--minimum` and `--csv` never change the allocation, and `--minimum` never changes the block's bill.
 - A scale is refused unless it has a row, `over` starts at 0 and rises, `plus` is from 0 to a billion, and `percent` is from 0 to 100 with at most four places. It's checked whenever it's given, after the orders and fills and before the search.
 - The tables for booking have no row for a fund that receives nothing, and no row of totals. A fund's trades are merged by price, and go from low to high. Names are exactly as they were read, and are quoted only if they hold a comma, a quote or a line break.
