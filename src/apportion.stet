@@ -100,3 +100,26 @@ pub fn in_proportion(figure: Int, weights: [Int]) -> List<Int> {
   if figure == 0 { return List.filled(weights.size, 0) }
   round_parts(weights.map(weight => i128(figure) * weight), weights.sum())
 }
+
+// So many yen for so much weight.
+data Rate { yen: Int, weight: Int }
+
+// Shares the figure in proportion, except that each fund with any weight pays at least the minimum.
+pub fn with_minimum(figure: Int, weights: [Int], minimum: Int) -> List<Int> {
+  rate = rate_above_minimum(figure, weights, minimum)
+  least = i128(minimum) * rate.weight
+  tops = weights.map(weight => if weight == 0 { 0 } else { max(least, i128(rate.yen) * weight) })
+  round_parts(tops, rate.weight)
+}
+
+// What's left of the figure and the weights, without the funds that are raised to the minimum.
+// Raising one only lowers the others' parts, so they can be taken one by one, from the lightest.
+fn rate_above_minimum(figure: Int, weights: [Int], minimum: Int) -> Rate {
+  var rate = Rate { yen: figure, weight: weights.sum() }
+  for weight in weights.filter(weight => weight > 0).sorted() {
+    if i128(rate.yen) * weight >= i128(minimum) * rate.weight { break }
+    rate = Rate { yen: rate.yen - minimum, weight: rate.weight - weight }
+  }
+
+  rate
+}
