@@ -1,8 +1,13 @@
 // The block's bill, and each fund's part of it.
 import ./allocation { Allocation, shares_fit }
-import ./apportion { are_in_proportion, are_rounded_fairly, in_proportion, round_parts }
+import ./apportion {
+  are_in_proportion, are_rounded_fairly, in_proportion, round_parts, with_minimum,
+}
 import ./block { Yen, total_cost }
 import ./scale { Percent, Scale, commission_on, is_commission, is_percentage, percentage_of }
+
+// The least commission for a fund that receives shares, in whole yen before tax.
+pub type Minimum = Int where 0 <= it <= 1_000_000_000, "must be from 0 to a billion"
 
 // Its figures are in whole yen.
 pub data Bill { shares: Int, amount: Int, commission: Int, tax: Int }
@@ -12,7 +17,23 @@ pub fn Bill.to_pay(self) -> Int { @amount + @commission + @tax }
 // `funds` is in the orders' order.
 pub data Bills { block: Bill, funds: List<Bill> }
 
-pub fn Bills.new(allocation: Allocation, scale: Scale, tax_rate: Percent) -> Bills {
+fn block_amount(allocation: Allocation) -> Int {
+  allocation.portions.sum(portion => portion.cost).to_int(:down)
+}
+
+// With a higher minimum, the funds' commissions would add up to more than the block's.
+pub fn highest_minimum(allocation: Allocation, scale: Scale) -> Int {
+  commission = commission_on(block_amount(allocation), scale)
+  commission / allocation.portions.count(portion => portion.quantity > 0)
+}
+
+pub fn Bills.new(
+  allocation: Allocation,
+  scale: Scale,
+  tax_rate: Percent,
+  minimum: Minimum,
+) -> Bills {
+  proved require minimum <= highest_minimum(allocation, scale)
   claim never panics
   claim result.funds.size == allocation.portions.size
 
@@ -65,13 +86,13 @@ pub fn Bills.new(allocation: Allocation, scale: Scale, tax_rate: Percent) -> Bil
 
   proof shares_fit(allocation)
   Allocation { block, portions } = allocation
-  amount = portions.sum(portion => portion.cost).to_int(:down)
+  amount = block_amount(allocation)
   commission = commission_on(amount, scale)
   tax = percentage_of(commission, tax_rate)
 
   shares = portions.map(portion => portion.quantity * block.lot_size)
   amounts = round_parts(portions.map(portion => i128(portion.cost.units)), Yen(1).units)
-  commissions = in_proportion(commission, shares)
+  commissions = with_minimum(commission, shares, minimum)
   taxes = in_proportion(tax, commissions)
   funds = List.filled_by(portions.size, fund => Bill {
     shares: shares[fund],

@@ -2,11 +2,12 @@ import ./block { Block, Fill, Order }
 import ./input
 import ./samples { block_of }
 
-fn bills_of(block: Block, tiers: Str, tax_rate: Percent) -> Bills {
+fn bills_of(block: Block, tiers: Str, tax_rate: Percent, minimum: Minimum = 0) -> Bills {
   Bills.new(
     Allocation.by_rotation(block),
     input.parse_scale("over,percent,plus\n{tiers}"),
     tax_rate,
+    minimum,
   )
 }
 
@@ -57,4 +58,21 @@ test "the most shares can be billed on the dearest scale" {
   bills = bills_of(block, "0,100,1000000000", 100)
   expect bills.block.to_pay() == 3 * 922_337_203_685_477 + 2_000_000_000
   expect bills.funds.map(bill => bill.to_pay()) == [bills.block.to_pay(), 0]
+}
+
+test "the minimum is before tax, and only for the funds that receive shares" {
+  bills = bills_of(block_of([1, 90, 10], [(10, 1)]), "0,0,1000", 10, minimum: 300)
+  expect bills.block == Bill { shares: 1000, amount: 1000, commission: 1000, tax: 100 }
+  expect bills.funds == [
+    Bill { shares: 0, amount: 0, commission: 0, tax: 0 },
+    Bill { shares: 900, amount: 900, commission: 700, tax: 70 },
+    Bill { shares: 100, amount: 100, commission: 300, tax: 30 },
+  ]
+}
+
+test "the highest minimum is an equal part for each fund that receives shares, rounded down" {
+  allocation = Allocation.by_rotation(block_of([1, 90, 10], [(10, 1)]))
+  (commission, highest) = each((0, 0), (1, 0), (1000, 500), (1001, 500))
+  scale = input.parse_scale("over,percent,plus\n0,0,{commission}")
+  expect highest_minimum(allocation, scale) == highest
 }

@@ -1,4 +1,4 @@
-// share-out ORDERS FILLS [--lot SHARES] [--fees FEES] [--tax PERCENT] [--csv TABLE]
+// share-out ORDERS FILLS [--lot SHARES] [--fees FEES] [--tax PERCENT] [--minimum YEN] [--csv TABLE]
 //
 // Has the old Python module deal out a block trade, narrows the spread of its average prices, and
 // prints the report, or a table for booking.
@@ -9,7 +9,7 @@ import io
 import system
 import tasks
 import ./allocation { Allocation, WrongDeal }
-import ./billing { Bills }
+import ./billing { Bills, Minimum, highest_minimum }
 import ./block { Block, Count }
 import ./booking
 import ./input
@@ -30,9 +30,11 @@ data Options {
   lot_size: Count = 100,  // the shares in one lot
   fees: cli.File?,        // bill the funds, by a CSV file with the columns over, percent and plus
   tax: Percent?,          // the consumption tax on the commission (10 by default)
+  minimum: Minimum?,      // the least commission for each fund, before tax (0 by default)
   csv: Table?,            // print a table for booking, in place of the report
 }
   where tax is none or fees is not none, "--tax needs --fees",
+    minimum is none or fees is not none, "--minimum needs --fees",
     csv != :bills or fees is not none, "--csv bills needs --fees"
 
 Options is cli.Cli {
@@ -41,12 +43,14 @@ Options is cli.Cli {
   lot_size as "--lot SHARES",
   fees as "--fees FEES",
   tax as "--tax PERCENT",
+  minimum as "--minimum YEN",
   csv as "--csv TABLE"
 }
 
 table Fault   | exit_code: u8 {
   bad_input   | 1
   unreadable  | 2
+  bad_minimum | 2
   output_lost | 3
   old_module  | 4
 }
@@ -100,10 +104,25 @@ fn deal(block: Block) -> Allocation {
   }
 }
 
+// The search keeps the quantities and the total cost, so this needn't wait for it. The trades have
+// no bills, so any minimum will do for them.
+fn check_minimum(options: Options, dealt: Allocation, fees: Scale?) {
+  if options.csv == :trades { return }
+  scale = fees else return
+  highest = highest_minimum(dealt, scale)
+  if (options.minimum else 0) > highest {
+    message = "--minimum can be at most {highest}, or this block's commission won't cover it"
+    fail Failure { fault: :bad_minimum, message }
+  }
+}
+
 fn output(options: Options, narrowing: Narrowing, fees: Scale?) -> Text {
   // The report and the tables are of the same allocation, and so are the bills in them.
-  claim before Bills.new(billed, scale, tax_rate) {
-    billed == narrowing.after and fees == scale and tax_rate == (options.tax else 10)
+  claim before Bills.new(billed, scale, tax_rate, minimum) {
+    billed == narrowing.after
+      and fees == scale
+      and tax_rate == (options.tax else 10)
+      and minimum == (options.minimum else 0)
   }
 
   claim before report.text(reported, bills) {
@@ -111,12 +130,12 @@ fn output(options: Options, narrowing: Narrowing, fees: Scale?) -> Text {
       and if fees is none {
         bills is none
       } else {
-        last Bills.new(_, _, _) returned made and bills == made
+        last Bills.new(_, _, _, _) returned made and bills == made
       }
   }
 
   claim before booking.bills_table(block, bills) {
-    block == narrowing.after.block and last Bills.new(_, _, _) returned made and bills == made
+    block == narrowing.after.block and last Bills.new(_, _, _, _) returned made and bills == made
   }
 
   claim before booking.trades_table(booked) { booked == narrowing.after }
@@ -132,12 +151,12 @@ fn output(options: Options, narrowing: Narrowing, fees: Scale?) -> Text {
   }
 
   allocation = narrowing.after
-  bills = fees.map(scale => Bills.new(allocation, scale, options.tax else default_tax))
-  match options.csv {
-    none => report.text(narrowing, bills)
-    some(:bills) => booking.bills_table(allocation.block, bills else panic("--fees was given"))
-    some(:trades) => booking.trades_table(allocation)
-  }
+  if options.csv == :trades { return booking.trades_table(allocation) }
+
+  tax_rate = options.tax else default_tax
+  bills = fees.map(scale => Bills.new(allocation, scale, tax_rate, options.minimum else 0))
+  if options.csv is none { return report.text(narrowing, bills) }
+  booking.bills_table(allocation.block, bills else panic("--fees was given"))
 }
 
 fn run(options: Options) {
@@ -163,7 +182,9 @@ fn run(options: Options) {
 
   block = read_block(options)
   fees = read_scale(options)
-  narrowing = search.narrow(deal(block))
+  dealt = deal(block)
+  check_minimum(options, dealt, fees)
+  narrowing = search.narrow(dealt)
   io.write_stdout(output(options, narrowing, fees)) catch e {
     what = if options.csv is none { "report" } else { "table" }
     fail Failure { fault: :output_lost, message: "the {what} is incomplete: {e}" }
