@@ -104,22 +104,92 @@ pub fn in_proportion(figure: Int, weights: [Int]) -> List<Int> {
 // So many yen for so much weight.
 data Rate { yen: Int, weight: Int }
 
+// A fund's exact part at this rate, as a top over the rate's weight.
+spec fn top_at(rate: Rate, weight: Int, minimum: Int) -> Int {
+  if weight == 0 { 0 } else { max(minimum * rate.weight, rate.yen * weight) }
+}
+
+// The exact parts all go by one rate, except those that it would leave below the minimum, and they
+// add up to the figure. Only one list of exact parts can do that.
+pub spec fn are_shared_with_minimum(
+  parts: [Int],
+  figure: Int,
+  weights: [Int],
+  minimum: Int,
+) -> Bool {
+  any rate: Rate {
+    weights.sum(weight => top_at(rate, weight, minimum)) == figure * rate.weight
+      and are_rounded_fairly(
+        parts,
+        weights.map(weight => top_at(rate, weight, minimum)),
+        rate.weight,
+      )
+  }
+}
+
+spec fn can_be_shared(figure: Int, weights: [Int], minimum: Int) -> Bool {
+  every weight in weights { weight >= 0 }
+    and 0 < weights.sum() <= Int.max_value()
+    and 0 <= minimum * weights.count(weight => weight > 0) <= figure
+    and minimum >= 0
+}
+
 // Shares the figure in proportion, except that each fund with any weight pays at least the minimum.
 pub fn with_minimum(figure: Int, weights: [Int], minimum: Int) -> List<Int> {
+  proved require can_be_shared(figure, weights, minimum)
+  claim never panics
+  claim result.size == weights.size and result.sum() == figure
+  claim are_shared_with_minimum(result, figure, weights, minimum)
+  claim if minimum == 0 { are_in_proportion(result, figure, weights) }
+  claim every fund, weight in weights {
+    if weight == 0 { result[fund] == 0 } else { result[fund] >= minimum }
+  }
+
+  // A fund that pays more than the minimum is less than a yen above its part without one.
+  claim every fund, weight in weights {
+    result[fund] <= minimum or (result[fund] - 1) * weights.sum() < figure * weight
+  }
+
   rate = rate_above_minimum(figure, weights, minimum)
   least = i128(minimum) * rate.weight
   tops = weights.map(weight => if weight == 0 { 0 } else { max(least, i128(rate.yen) * weight) })
+  prove tops.map(top => Int(top)) == weights.map(weight => top_at(rate, weight, minimum))
+  prove tops.sum() == figure * rate.weight
   round_parts(tops, rate.weight)
 }
 
 // What's left of the figure and the weights, without the funds that are raised to the minimum.
 // Raising one only lowers the others' parts, so they can be taken one by one, from the lightest.
 fn rate_above_minimum(figure: Int, weights: [Int], minimum: Int) -> Rate {
+  proved require can_be_shared(figure, weights, minimum)
+  claim never panics
+  claim result.yen >= 0 and result.weight > 0
+  claim weights.sum(weight => top_at(result, weight, minimum)) == figure * result.weight
+  claim result.yen * weights.sum() <= figure * result.weight
+  claim if minimum == 0 { result.yen == figure and result.weight == weights.sum() }
+
+  ascending = weights.filter(weight => weight > 0).sorted()
   var rate = Rate { yen: figure, weight: weights.sum() }
-  for weight in weights.filter(weight => weight > 0).sorted() {
+  prove ascending.sum() == weights.sum() and ascending.size == weights.count(weight => weight > 0)
+  spec var raised = 0
+  for at, weight in ascending {
+    invariant raised == at and at < ascending.size
+    invariant rate.yen == figure - minimum * at and rate.weight == ascending[at..].sum()
+    invariant at == 0 or rate.yen * ascending[at - 1] < minimum * rate.weight
+    invariant rate.yen * weights.sum() <= figure * rate.weight
+
     if i128(rate.yen) * weight >= i128(minimum) * rate.weight { break }
+    proof raising_lowers_the_rate(rate, weight, minimum, figure, weights.sum())
     rate = Rate { yen: rate.yen - minimum, weight: rate.weight - weight }
+    spec raised += 1
   }
 
+  proof tops_add_up(ascending, raised, rate, minimum)
+  proof permutation_sum(
+    ascending,
+    weights.filter(weight => weight > 0),
+    weight => top_at(rate, weight, minimum),
+  )
+  proof filter_sum(weights, weight => weight > 0, weight => top_at(rate, weight, minimum))
   rate
 }

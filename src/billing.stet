@@ -1,7 +1,8 @@
 // The block's bill, and each fund's part of it.
-import ./allocation { Allocation, shares_fit }
+import ./allocation { Allocation, shares_fit, some_fund_has_lots }
 import ./apportion {
-  are_in_proportion, are_rounded_fairly, in_proportion, round_parts, with_minimum,
+  are_in_proportion, are_rounded_fairly, are_shared_with_minimum, in_proportion, round_parts,
+  with_minimum,
 }
 import ./block { Yen, total_cost }
 import ./scale { Percent, Scale, commission_on, is_commission, is_percentage, percentage_of }
@@ -18,11 +19,27 @@ pub fn Bill.to_pay(self) -> Int { @amount + @commission + @tax }
 pub data Bills { block: Bill, funds: List<Bill> }
 
 fn block_amount(allocation: Allocation) -> Int {
+  claim never panics
+  claim result == total_cost(allocation.block) / 10_000
+  claim 0 <= result <= Int.max_value() / 10_000
+
+  proof shares_fit(allocation)
   allocation.portions.sum(portion => portion.cost).to_int(:down)
+}
+
+// The block's commission is enough to give the minimum to each fund that receives shares.
+pub spec fn can_cover(allocation: Allocation, scale: Scale, minimum: Int) -> Bool {
+  minimum * allocation.portions.count(portion => portion.quantity > 0)
+    <= commission_on(total_cost(allocation.block) / 10_000, scale)
 }
 
 // With a higher minimum, the funds' commissions would add up to more than the block's.
 pub fn highest_minimum(allocation: Allocation, scale: Scale) -> Int {
+  claim never panics
+  claim result >= 0
+  claim every minimum: Int { (minimum <= result) == can_cover(allocation, scale, minimum) }
+
+  proof some_fund_has_lots(allocation)
   commission = commission_on(block_amount(allocation), scale)
   commission / allocation.portions.count(portion => portion.quantity > 0)
 }
@@ -33,7 +50,7 @@ pub fn Bills.new(
   tax_rate: Percent,
   minimum: Minimum,
 ) -> Bills {
-  proved require minimum <= highest_minimum(allocation, scale)
+  proved require can_cover(allocation, scale, minimum)
   claim never panics
   claim result.funds.size == allocation.portions.size
 
@@ -59,17 +76,33 @@ pub fn Bills.new(
     10_000,
   )
 
-  claim are_in_proportion(
+  claim are_shared_with_minimum(
     result.funds.map(bill => bill.commission),
     result.block.commission,
     result.funds.map(bill => bill.shares),
+    minimum,
   )
+
+  claim minimum > 0
+    or are_in_proportion(
+      result.funds.map(bill => bill.commission),
+      result.block.commission,
+      result.funds.map(bill => bill.shares),
+    )
 
   claim are_in_proportion(
     result.funds.map(bill => bill.tax),
     result.block.tax,
     result.funds.map(bill => bill.commission),
   )
+
+  // No fund that receives shares is billed less than the minimum. One that's billed more is less
+  // than a yen above its exact part without a minimum.
+  claim every bill in result.funds { bill.shares == 0 or bill.commission >= minimum }
+  claim every bill in result.funds {
+    bill.commission <= minimum
+      or (bill.commission - 1) * result.block.shares < result.block.commission * bill.shares
+  }
 
   // A fund that receives nothing pays nothing, so the table that leaves it out loses no yen.
   claim every bill in result.funds {
@@ -91,6 +124,7 @@ pub fn Bills.new(
   tax = percentage_of(commission, tax_rate)
 
   shares = portions.map(portion => portion.quantity * block.lot_size)
+  prove shares.count(own => own > 0) == portions.count(portion => portion.quantity > 0)
   amounts = round_parts(portions.map(portion => i128(portion.cost.units)), Yen(1).units)
   commissions = with_minimum(commission, shares, minimum)
   taxes = in_proportion(tax, commissions)

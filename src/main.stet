@@ -9,7 +9,7 @@ import io
 import system
 import tasks
 import ./allocation { Allocation, WrongDeal }
-import ./billing { Bills, Minimum, highest_minimum }
+import ./billing { Bills, Minimum, can_cover, highest_minimum }
 import ./block { Block, Count }
 import ./booking
 import ./input
@@ -104,9 +104,17 @@ fn deal(block: Block) -> Allocation {
   }
 }
 
-// The search keeps the quantities and the total cost, so this needn't wait for it. The trades have
-// no bills, so any minimum will do for them.
+// The trades have no bills, so any minimum will do for them.
+spec fn can_meet_minimum(options: Options, allocation: Allocation, fees: Scale?) -> Bool {
+  scale = fees else return true
+  options.csv == :trades or can_cover(allocation, scale, options.minimum else 0)
+}
+
+// The search keeps the quantities and the total cost, so this needn't wait for it.
 fn check_minimum(options: Options, dealt: Allocation, fees: Scale?) {
+  claim succeeds == can_meet_minimum(options, dealt, fees)
+  claim if (options.minimum else 0) == 0 { succeeds }
+
   if options.csv == :trades { return }
   scale = fees else return
   highest = highest_minimum(dealt, scale)
@@ -117,6 +125,8 @@ fn check_minimum(options: Options, dealt: Allocation, fees: Scale?) {
 }
 
 fn output(options: Options, narrowing: Narrowing, fees: Scale?) -> Text {
+  proved require can_meet_minimum(options, narrowing.after, fees)
+
   // The report and the tables are of the same allocation, and so are the bills in them.
   claim before Bills.new(billed, scale, tax_rate, minimum) {
     billed == narrowing.after
@@ -167,6 +177,12 @@ fn run(options: Options) {
   }
 
   claim before search.narrow(start) { last deal(_) returned dealt and dealt == start }
+
+  claim before check_minimum(given, checked, fees) {
+    given == options
+      and (last deal(_) returned dealt and dealt == checked)
+      and (last read_scale(_) returned scale and scale == fees)
+  }
 
   claim before output(given, narrowing, fees) {
     given == options

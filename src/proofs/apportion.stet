@@ -1,4 +1,5 @@
-// Why there are enough funds with a remainder to take the yen that are left over.
+// Why there are enough funds with a remainder to take the yen that are left over, and why the
+// parts still add up with a minimum.
 part of apportion
 
 proof fn remainders_make_up_the_rest(tops: [i128], bottom: Int) {
@@ -25,4 +26,48 @@ proof fn enough_remainders(ranked: [Int], bottom: Int) {
   if yen > 0 and ranked[yen - 1] == 0 {
     sum_bounds(ranked[..yen - 1], remainder => remainder, 0, bottom)
   }
+}
+
+// If the rate was no higher than figure / total, it's still no higher once a fund is raised.
+proof fn raising_lowers_the_rate(rate: Rate, weight: Int, minimum: Int, figure: Int, total: Int) {
+  require 0 < weight <= rate.weight, total > 0, rate.yen * weight < minimum * rate.weight
+  require rate.yen * total <= figure * rate.weight
+  claim (rate.yen - minimum) * total <= figure * (rate.weight - weight)
+
+  left = rate.weight - weight
+  prove (rate.yen - minimum) * rate.weight <= rate.yen * left
+  mul_monotonic((rate.yen - minimum) * rate.weight, rate.yen * left, total)
+  mul_monotonic(rate.yen * total, figure * rate.weight, left)
+  prove (rate.yen - minimum) * total * rate.weight <= figure * left * rate.weight
+}
+
+// The lightest funds pay the minimum, and the others pay the rate's yen between them.
+proof fn tops_add_up(ascending: [Int], raised: Int, rate: Rate, minimum: Int) {
+  require ascending.is_sorted(), every weight in ascending { weight > 0 }
+  require 0 <= raised < ascending.size, rate.yen >= 0, rate.weight == ascending[raised..].sum()
+  require raised == 0 or rate.yen * ascending[raised - 1] < minimum * rate.weight
+  require rate.yen * ascending[raised] >= minimum * rate.weight
+  claim ascending.sum(weight => top_at(rate, weight, minimum))
+    == (minimum * raised + rate.yen) * rate.weight
+
+  least = minimum * rate.weight
+  prove every weight in ascending[..raised] { top_at(rate, weight, minimum) == least } by {
+    mul_monotonic(weight, ascending[raised - 1], rate.yen)
+  }
+
+  prove every weight in ascending[raised..] {
+    top_at(rate, weight, minimum) == rate.yen * weight
+  } by {
+    mul_monotonic(ascending[raised], weight, rate.yen)
+  }
+
+  sum_bounds(ascending[..raised], weight => top_at(rate, weight, minimum), least, least)
+  sum_scaled(
+    ascending[raised..],
+    rate.yen,
+    weight => weight,
+    weight => top_at(rate, weight, minimum),
+  )
+  prove ascending == ascending[..raised] + ascending[raised..]
+  sum_join(ascending[..raised], ascending[raised..], weight => top_at(rate, weight, minimum))
 }
