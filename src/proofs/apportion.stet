@@ -35,10 +35,7 @@ proof fn raising_lowers_the_rate(rate: Rate, weight: Int, minimum: Int, figure: 
   claim (rate.yen - minimum) * total <= figure * (rate.weight - weight)
 
   left = rate.weight - weight
-  prove (rate.yen - minimum) * rate.weight <= rate.yen * left
-  mul_monotonic((rate.yen - minimum) * rate.weight, rate.yen * left, total)
   mul_monotonic(rate.yen * total, figure * rate.weight, left)
-  prove (rate.yen - minimum) * total * rate.weight <= figure * left * rate.weight
 }
 
 // The lightest funds pay the minimum, and the others pay the rate's yen between them.
@@ -51,16 +48,6 @@ proof fn tops_add_up(ascending: [Int], raised: Int, rate: Rate, minimum: Int) {
     == (minimum * raised + rate.yen) * rate.weight
 
   least = minimum * rate.weight
-  prove every weight in ascending[..raised] { top_at(rate, weight, minimum) == least } by {
-    mul_monotonic(weight, ascending[raised - 1], rate.yen)
-  }
-
-  prove every weight in ascending[raised..] {
-    top_at(rate, weight, minimum) == rate.yen * weight
-  } by {
-    mul_monotonic(ascending[raised], weight, rate.yen)
-  }
-
   sum_bounds(ascending[..raised], weight => top_at(rate, weight, minimum), least, least)
   sum_scaled(
     ascending[raised..],
@@ -68,6 +55,4 @@ proof fn tops_add_up(ascending: [Int], raised: Int, rate: Rate, minimum: Int) {
     weight => weight,
     weight => top_at(rate, weight, minimum),
   )
-  prove ascending == ascending[..raised] + ascending[raised..]
-  sum_join(ascending[..raised], ascending[raised..], weight => top_at(rate, weight, minimum))
 }
