@@ -29,7 +29,7 @@ The report begins like this, and goes on to list the allocations and to reconcil
     In rotation  5.5417
     Now          0.1667
 
-It exits with 1 for a mistake in a file, 2 for a wrong option or a file that can't be read, 3 if the report or table couldn't be written, and 4 if the old module fails or deals wrongly.
+It exits with 1 for a mistake in a file, 2 for a wrong option, a minimum that can't be met or a file that can't be read, 3 if the report or table couldn't be written, and 4 if the old module fails or deals wrongly.
 
 With 20,000 fills at half-yen ticks, 100 funds take about a second, 500 take several, and 2,000 take over two minutes and 1 GB of memory. The search goes over every pair of funds, and over them again until nothing helps, so the time grows at least with the square of their number. It also grows with the square of the number of different prices: 100 funds can take half a minute for just 2,000 fills, if each has a price of its own.
 
@@ -48,6 +48,10 @@ The block is billed as one trade, and each figure is rounded down to the yen bef
     Total          1,500  3,758,150      36,323  3,632  3,798,105
 
 A fund's amount goes by its own cost, its commission by its shares, and its tax by its whole-yen commission. Each is rounded down, and the yen left over go to the largest remainders, with a tie to the fund that's listed first.
+
+`--minimum YEN` sets the least commission for a fund that receives shares. It's whole yen before tax, from 0 to a billion, and is 0 by default. It needs `--fees`. A fund whose exact part is below the minimum pays the minimum, and the others share the rest by their shares. If that takes another below it, that one pays the minimum too, and so on. The parts are then rounded as above. With `--minimum 8000`, these three funds pay 18,882, 9,441 and 8,000, and with 9500 they pay 17,323, 9,500 and 9,500.
+
+The minimum never changes the block's commission. If that's too small to give every fund that receives shares the minimum, nothing is billed, and the message gives the highest minimum that would do, which here is 12107. `--csv trades` has no bills, so it's printed all the same.
 
 `--csv` prints one table in place of the report:
 - `--csv bills` has the columns `fund,shares,amount,commission,tax,to_pay`, and needs `--fees`.
@@ -74,8 +78,10 @@ Neither has a row of totals, or one for a fund that receives nothing. They're me
 - No exchange of one lot for one, or two for two, between any two funds would narrow the spread.
 
 **Proved,** of that allocation's bills and trades, before they're laid out:
-- The block's amount, commission and tax follow the rules above, for the scale as it was read and the tax rate that was given. Working out the bills doesn't crash or overflow, for any block and scale.
+- The block's amount, commission and tax follow the rules above, for the scale as it was read and the tax rate that was given. Working out the bills doesn't crash or overflow, for any block and scale, and any minimum that isn't refused.
 - The funds' amounts, commissions and taxes each add up to exactly the block's. Each is less than a yen from the fund's exact part, and the spare yen go to the largest remainders, with a tie to the first listed.
+- No fund that receives shares is billed less commission than the minimum. A fund's exact part is the minimum, or its shares at a rate that's the same for all funds, whichever is more. One that pays more than the minimum is less than a yen above its exact part without one. With a minimum of 0, the commission goes by shares alone.
+- A minimum from 0 to a billion is refused for a block just when bills are to be printed and the commission can't cover it for each fund that receives shares. So 0 never is.
 - No figure is negative, and a fund that receives nothing pays nothing.
 - A fund's trades have just the prices that it was allocated, once each and from low to high, and each has exactly its shares at that price.
 
@@ -85,8 +91,9 @@ The claims are in src/, beside the code. The lemmas behind them are mostly in sr
 - The old module shares in proportion to the orders, and deals in rotation.
 - The funds in the middle are evened out too. Small blocks are compared with a model that tries every exchange.
 - Reading the files, and laying out the report and the tables with the right figure and name in each place, including each fund's sum to pay. Nor is it proved that these steps, or merging the trades, can't crash.
-- Which scales and options are refused, and with which exit code.
+- Which scales and command lines are refused as wrong in themselves, and each refusal's message and exit code.
+- The exact parts that are proved for a minimum are those that raising the funds round by round would give.
 - A right deal always goes on to a report, and a failure in Python, even a crash, ends with exit code 4.
 - How the time grows with the number of funds, by test/speed.py.
 
-test/audit.py runs the built program on about 190 blocks, of up to 100 funds and 20,000 fills, and up to the largest cost. For each one, it works out the quantities and the rotation for itself, checks every figure in the printed report, and looks for an exchange that would still narrow the spread. It also bills each block on a scale of its own, and checks the Bills section and both tables.
+test/audit.py runs the built program on about 190 blocks, of up to 100 funds and 20,000 fills, and up to the largest cost. For each one, it works out the quantities and the rotation for itself, checks every figure in the printed report, and looks for an exchange that would still narrow the spread. It also bills each block on a scale of its own, and checks the Bills section and both tables. test/minimum.py checks the table of bills with a minimum, on about 30 blocks of up to 1,000 funds, and up to the most shares and a minimum of a billion.
