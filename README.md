@@ -80,7 +80,7 @@ Neither has a row of totals, or one for a fund that receives nothing. They're me
 **Proved,** of that allocation's bills and trades, before they're laid out:
 - The block's amount, commission and tax follow the rules above, for the scale as it was read and the tax rate that was given. Working out the bills doesn't crash or overflow, for any block and scale, and any minimum that isn't refused.
 - The funds' amounts, commissions and taxes each add up to exactly the block's. Each is less than a yen from the fund's exact part, and the spare yen go to the largest remainders, with a tie to the first listed.
-- No fund that receives shares is billed less commission than the minimum. A fund's exact part is the minimum, or its shares at a rate that's the same for all funds, whichever is more. One that pays more than the minimum is less than a yen above its exact part without one. With a minimum of 0, the commission goes by shares alone.
+- No fund that receives shares is billed less commission than the minimum. A fund's exact part is the minimum, or its shares at a rate that's the same for all funds, whichever is more. One that pays more than the minimum never pays a whole yen more than its exact part would be without one. With a minimum of 0, the commission goes by shares alone.
 - A minimum from 0 to a billion is refused for a block just when bills are to be printed and the commission can't cover it for each fund that receives shares. So 0 never is.
 - No figure is negative, and a fund that receives nothing pays nothing.
 - A fund's trades have just the prices that it was allocated, once each and from low to high, and each has exactly its shares at that price.
