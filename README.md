@@ -60,28 +60,35 @@ The minimum never changes the block's commission. If that's too small to give ev
 Neither has a row of totals, or one for a fund that receives nothing. They're meant for a program to read, and names are exactly as they were read, so a spreadsheet would take a name that starts with `=` for a formula.
 
 ## What's proved
-**Checked on every run.** Nothing is proved about the Python. Its deal is refused unless each fund is dealt the quantity that was settled, which is no more than it ordered, and every fill is used up exactly.
+The proofs cover the work between reading and printing. It's only tested that your files and options, including `--fees`, `--tax` and `--minimum`, reach that work as you gave them, and that its figures are laid out correctly.
 
-**Proved,** of a file that's accepted: each of its orders or fills was found not to be a total, and not to have the same name as another. Which names count as totals, or as the same, is only tested, and so is that a good file is accepted. In a scale that's accepted, `over` starts at 0 and rises.
+**Checked on every run.** Nothing is proved about the old Python module, so its deal is checked. Each fund has to get the quantity that the module settled, and no more than it ordered, and every fill has to be used up exactly. It's proved that this check passes just the deals that meet those rules, and can't crash.
+
+**Proved,** of a file that's accepted:
+- No order or fill is named like a total, or has the same name as another. Which names count as totals, or as the same, is only tested.
+- In a scale, `over` starts at 0 and rises.
 
 **Proved,** from the orders and fills as they were read:
-- A block is refused just when it has no fills, is overfilled, or is too large to count.
-- The old module is asked once, and is given this block's own orders and fills, in order. That check passes every right deal and no wrong one, and no deal can crash it.
-- The search starts from that very deal, and the report, the bills and the tables are made from the search's result. The one report or table that was asked for is printed once, and a run only exits with 0 if all of it was written.
+- They're accepted as a block unless there are no fills, more was filled than ordered, or the shares or the cost are too large to count.
+- The old module is asked once, and is given this block's own orders and fills, in order.
+- The search starts from the module's deal, and the report, the bills and the tables are made from the search's result.
+- At most one report or table is printed. Once a run has begun to read the files, it only exits with 0 if all of that output was written.
 - The search ends, and doesn't crash or overflow, even on the costliest block. That doesn't limit its time or its memory.
 
 **Proved,** of the allocation that the search ends with:
 - Each fund receives exactly its settled quantity, in whole lots.
 - Every fill is used up exactly.
 - Each fund's cost is that of the lots it receives, and the funds' costs add up to exactly the fills' cost.
-- Both spreads are the true gaps between the best and worst averages, and the new one is never wider than the rotation's. They're compared as exact fractions, and it's proved that averages and spreads are then rounded half up.
+- Both spreads are the true gaps between the best and worst averages, and the new one is never wider than the rotation's. They're compared exactly. Averages and spreads are only rounded for the report, and a half goes up.
 - No exchange of one lot for one, or two for two, between any two funds would narrow the spread.
 
-**Proved,** of that allocation's bills and trades, before they're laid out:
-- The block's amount, commission and tax follow the rules above, for the scale as it was read and the tax rate that was given. Working out the bills doesn't crash or overflow, for any block and scale, and any minimum that isn't refused.
+**Proved,** of that allocation's bills and trades:
+- The block's amount, commission and tax follow the rules above. Working out the bills doesn't crash or overflow, for any block and scale, and any minimum that isn't refused.
 - The funds' amounts, commissions and taxes each add up to exactly the block's. Each is less than a yen from the fund's exact part, and the spare yen go to the largest remainders, with a tie to the first listed.
-- No fund that receives shares is billed less commission than the minimum. A fund's exact part is the minimum, or its shares at a rate that's the same for all funds, whichever is more. One that pays more than the minimum never pays a whole yen more than its exact part would be without one. With a minimum of 0, the commission goes by shares alone.
-- A minimum from 0 to a billion is refused for a block just when bills are to be printed and the commission can't cover it for each fund that receives shares. So 0 never is.
+- No fund that receives shares is billed less commission than the minimum.
+- Before rounding, each of those funds pays the same commission per share, or the minimum if that's more. With a minimum of 0, the commission goes by shares alone.
+- Apart from rounding, a minimum never raises the commission of a fund that pays more than the minimum.
+- A minimum is refused as too high for the block just when there are bills to print, and the block's commission can't cover it for every fund that receives shares.
 - No figure is negative, and a fund that receives nothing pays nothing.
 - A fund's trades have just the prices that it was allocated, once each and from low to high, and each has exactly its shares at that price.
 
@@ -90,10 +97,12 @@ The claims are in src/, beside the code. The lemmas behind them are mostly in sr
 **Only tested:**
 - The old module shares in proportion to the orders, and deals in rotation.
 - The funds in the middle are evened out too. Small blocks are compared with a model that tries every exchange.
-- Reading the files, and laying out the report and the tables with the right figure and name in each place, including each fund's sum to pay. Nor is it proved that these steps, or merging the trades, can't crash.
-- Which scales and command lines are refused as wrong in themselves, and each refusal's message and exit code.
-- The exact parts that are proved for a minimum are those that raising the funds round by round would give.
-- A right deal always goes on to a report, and a failure in Python, even a crash, ends with exit code 4.
+- The report and the tables have every row, with the right name and figure in each place. That includes each fund's sum to pay.
+- Reading the files, merging the trades and laying out the output don't crash.
+- Which files and options are refused as wrong in themselves, and each refusal's message and exit code.
+- The proved rule for a minimum gives the same bills as raising the funds to it round by round, as "Bills and booking" describes.
+- A run with good files, good options and a right deal always goes on to print its report or table.
+- A failure in Python, even a crash, ends with exit code 4.
 - How the time grows with the number of funds, by test/speed.py.
 
 test/audit.py runs the built program on about 190 blocks, of up to 100 funds and 20,000 fills, and up to the largest cost. For each one, it works out the quantities and the rotation for itself, checks every figure in the printed report, and looks for an exchange that would still narrow the spread. It also bills each block on a scale of its own, and checks the Bills section and both tables. test/minimum.py checks the table of bills with a minimum, on about 30 blocks of up to 1,000 funds, and up to the most shares and a minimum of a billion.

@@ -23,4 +23,4 @@ README.md or NOTES.md names each of these, so none counts as a bug. The first fo
 8. **Hundreds of funds can take longer than README.md suggests.** It says that 500 funds with 20,000 fills at half-yen ticks take several seconds. With steadily rising prices, they took 9 s over a range of 10 yen, and 41 s over 50 yen.
 
 ### What's called proved
-In a copy, I made three slips in src/main.stet: dropping `--minimum` and `--tax` before the run, ignoring `--fees` for the report, and exiting with 0 before printing the trades. `stet prove` still passed. So the step from the command line to the proved code is only tested, and README.md should say so.
+In a copy, I made three slips in src/main.stet: dropping `--minimum` and `--tax` before the run, ignoring `--fees` for the report, and exiting with 0 before printing the trades. `stet prove` still passed. So the step from the command line to the proved code is only tested. The tests do fail on that copy, and README.md now names the gap.
