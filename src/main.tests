@@ -506,3 +506,34 @@ test "a wrong --minimum, or one without --fees, exits with 2" with scenarios {
     expect run_command("orders fills {options}") == refusal(2, message)
   })
 }
+
+test "a sale or another stock's fill is refused, and nothing is printed" with scenarios {
+  (fills, problem) = each(
+    ("fill,side,code,shares,price\nF1,BUY,7203,500,2500\nF2,SELL,6758,500,13000\n", "line 3: side"),
+    ("fill,side,code,shares,price\nF1,BUY,7203,200,500\nF2,SELL,7203,200,506\n", "line 3: side"),
+    (
+      "fill,code,shares,price\nF1,7203,200,2500\nF2,7203,200,2506\nF3,6758,200,13000\n",
+      "line 4: code",
+    ),
+  )
+
+  with_tool(() => {
+    write_file("fills.csv", fills)
+    for table in ["", " --csv trades"] {
+      expect run_command("orders fills.csv{table}")
+        == refusal(1, "fills.csv: {problem} differs from the first fill's")
+    }
+  })
+}
+
+test "a side or a code may be respelled, and the orders' are ignored" with scenarios {
+  with_tool(() => {
+    write_file("orders", "fund,code,side,shares\nA,101,BUY,200\nB,102,SELL,200\n")
+    write_file(
+      "fills",
+      "fill,side,code,shares,price\nF1,BUY,7203,200,500\nF2, buy,７２０３,200,506\n",
+    )
+    expect run_command("orders fills --csv trades")
+      == trades_table("A,500.0000,100\nA,506.0000,100\nB,500.0000,100\nB,506.0000,100\n")
+  })
+}
