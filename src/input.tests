@@ -264,3 +264,60 @@ test "a figure in the scale that's out of range, or too fine, is refused" {
     ..,
   }
 }
+
+// Ways to write a side or a code. Two that mean the same are the same value.
+table Label   | typed: Str       | means: Str {
+  buy         | "BUY"            | "buy"
+  small_buy   | " buy\t"         | "buy"
+  wide_buy    | "\u{3000}ＢＵＹ" | "buy"
+  hidden_buy  | "B\u{200b}UY"    | "buy"
+  spaced_buy  | "B UY"           | "b uy"
+  sell        | "SELL"           | "sell"
+  number      | "7203"           | "7203"
+  wide_number | "７２０３"       | "7203"
+  padded      | "07203"          | "07203"
+  blank       | ""               | ""
+  wide_blank  | "\u{3000}"       | ""
+}
+
+// A column with no name is ignored, and so is one with another name.
+const headers: List<(Text, Text)> = [
+  ("side", "code"),
+  (" side\t", " code "),
+  ("side", ""),
+  ("stock", "code"),
+  ("Side", "Code"),
+]
+
+fn expect_one_side_and_code(side_header: Str, code_header: Str, rows: [(Label, Label)]) {
+  var text = "{code_header},fill,shares,price,{side_header}\n"
+  for at, (side, code) in rows { text.add("{code.typed},F{at},1,5,{side.typed}\n") }
+
+  for at, (side, code) in rows {
+    is_other_side = side_header.trim() == "side" and side.means != rows[0].0.means
+    is_other_code = code_header.trim() == "code" and code.means != rows[0].1.means
+    if is_other_side or is_other_code {
+      problem = "{if is_other_side { "side" } else { "code" }} differs from the first fill's"
+      expect parse_fills(text, 1) fails BadRow { line: at + 2, problem }
+      return
+    }
+  }
+
+  expect parse_fills(text, 1).map(fill => fill.id) == List.filled_by(rows.size, at => "F{at}")
+}
+
+test "fills are refused at the first that has another side or code" (rows: List<(Label, Label)>) {
+  for (side, code) in headers { expect_one_side_and_code(side, code, rows) }
+}
+
+test "one fill's side or code is accepted just when it means the same as the others'" {
+  (side, code) = each(headers)
+  for usual in Label.all {
+    for odd in Label.all.flat_map(label => [(label, usual), (usual, label)]) {
+      for position in 0..4 {
+        rows = List.filled_by(4, at => if at == position { odd } else { (usual, usual) })
+        expect_one_side_and_code(side, code, rows)
+      }
+    }
+  }
+}
