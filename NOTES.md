@@ -16,6 +16,7 @@
 10. The trades give each fund exactly the shares that the report allocates to it, at the same prices.
 11. No fund that receives shares is billed less commission than the minimum.
 12. A fund that receives nothing pays nothing.
+13. Fills whose `side` or `code` differ are never shared out together.
 
 ## Other rules
 - The filled lots are shared in proportion to the orders. Each fund gets its share rounded down, and the lots left over go to the largest remainders, with a tie going to the fund that's listed first.
@@ -25,7 +26,8 @@
 - A fund whose share comes to no lots is listed with no average, and doesn't count in the spread.
 - A block is refused if it has no fills, if more was filled than ordered, or if an order or a fill isn't a positive whole number of lots.
 - A fund or a fill whose name is blank or repeated is refused. Case, spaces at either end, and invisible or control characters don't count, and nor do width and the other forms that Unicode's NFKC makes equal, such as ㈱ and (株). Voicing marks do count, and so does a space inside a name, of either width. Names are printed as they were written.
-- Columns are found by name, and other columns are ignored, though no two may have the same name. ASCII spaces and tabs around a cell are dropped. A full-width space beside a number is refused, and so is a space outside a cell's quotes. A file in Shift JIS has to be converted first.
+- If a fill's `side` and `code` both differ from the first fill's, the message names the side. A row's other mistakes come first, so a row of totals with no side is still refused as a total.
+- Columns are found by name, in lower case, and other columns are ignored, though no two may have the same name. ASCII spaces and tabs around a cell are dropped. A full-width space beside a number is refused, and so is a space outside a cell's quotes. A file in Shift JIS has to be converted first.
 - A price is in yen, is more than 0, and has at most four decimal places. A block may cost up to about 922 trillion yen, which is the most that can be counted exactly.
 - No block is refused for the time that it would take, and the search doesn't stop early.
 - Prices and costs are shown exactly, so a fraction of a yen isn't rounded, except in the bills. Averages and spreads are each rounded half up to four places, so a spread may differ by 0.0001 from the difference of the averages that are shown.

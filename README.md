@@ -11,6 +11,8 @@ Building needs Python 3.11 or later and a C compiler. Keep the folder main.forei
 
 Both files are CSV in UTF-8, with a header row. The orders have the columns `fund` and `shares`. The fills have `fill`, `shares` and `price`, and are listed in the order in which they were made. A lot is 100 shares, unless you give another size, as in `--lot 10`.
 
+If the fills have a column called `side`, or one called `code`, every row must have the same value in it as the first, so that a sale or another stock isn't shared out as part of the block. Values are compared as names are, and a blank is a value too. In the orders, those columns are ignored.
+
 A fund or a fill that's listed twice is refused, even in another case or width, as with `年金ファンド` and `年金ﾌｧﾝﾄﾞ`. So is a row of totals, which is any row whose whole name is one of these, in any case or width, and with or without spaces:
 
 > Total, Totals, Subtotal, Grand total, Sum, 計, 合計, 小計, 総計, 総合計, 集計
@@ -66,6 +68,7 @@ The proofs cover the work between reading and printing. It's only tested that yo
 
 **Proved,** of a file that's accepted:
 - No order or fill is named like a total, or has the same name as another. Which names count as totals, or as the same, is only tested.
+- All the fills have the same `side` and the same `code`. Finding those columns, and which values count as the same, is only tested.
 - In a scale, `over` starts at 0 and rises.
 
 **Proved,** from the orders and fills as they were read:

@@ -7,7 +7,7 @@ import ./block { Count, Fill, Order, Price }
 import ./scale { Percent, Plus, Scale, Tier }
 
 data OrderRow { fund: Text, shares: Count }
-data FillRow { fill: Text, shares: Count, price: Price }
+data FillRow { fill: Text, shares: Count, price: Price, side: Text = "", code: Text = "" }
 data TierRow { over: big.Integer, percent: Percent, plus: Plus }
 
 OrderRow is csv.Csv
@@ -27,6 +27,7 @@ EmptyScale is Shown {
 }
 
 const trimmed = csv.RecordOptions { trim_cells: true }
+const fill_options = csv.RecordOptions { trim_cells: true, allow_missing: ["side", "code"] }
 
 pub fn parse_orders(text: Str, lot_size: Count) -> List<Order> {
   // No order is a row of totals, and no two have the same name.
@@ -52,6 +53,10 @@ pub fn parse_orders(text: Str, lot_size: Count) -> List<Order> {
   orders
 }
 
+spec fn is_same_trade(a: FillRow, b: FillRow) -> Bool {
+  key_of(a.side) == key_of(b.side) and key_of(a.code) == key_of(b.code)
+}
+
 pub fn parse_fills(text: Str, lot_size: Count) -> List<Fill> {
   // No fill is a row of totals, and no two have the same name.
   claim if succeeds {
@@ -64,14 +69,35 @@ pub fn parse_fills(text: Str, lot_size: Count) -> List<Fill> {
     }
   }
 
+  // Every row has the side and the code of the last, so they all have the same.
+  claim if succeeds {
+    every csv.Reader.decode<FillRow>(_, _) returned row {
+      last csv.Reader.decode<FillRow>(_, _) returned other and is_same_trade(row, other)
+    }
+  }
+
   var rows = csv.named_reader(text, ','), names = Set<Text>(), fills = List<Fill>()
+  var first_row: FillRow? = none
   while rows.next() {
     invariant every fill in fills { names.has(key_of(fill.id)) }
+    invariant every csv.Reader.decode<FillRow>(_, _) returned row {
+      first_row is some(first) and is_same_trade(row, first)
+    }
 
-    row = rows.decode<FillRow>(trimmed)
+    invariant if first_row is some(first) {
+      last csv.Reader.decode<FillRow>(_, _) returned other and is_same_trade(other, first)
+    }
+
+    row = rows.decode<FillRow>(fill_options)
     add_name(edit names, row.fill, "fill", rows.line)
     lots = whole_lots(row.shares, lot_size, rows.line)
     fills.push(Fill { id: row.fill, lots, price: row.price })
+    if first_row is some(first) {
+      check_same(row.side, first.side, "side", rows.line)
+      check_same(row.code, first.code, "code", rows.line)
+    } else {
+      first_row = row
+    }
   }
 
   fills
@@ -110,6 +136,15 @@ fn add_name(edit names: Set<Text>, name: Str, column: Str, line: Int) {
 
   if not names.add(key) {
     fail BadRow { line, problem: "{column} {name} is listed twice" }
+  }
+}
+
+fn check_same(value: Str, first: Str, column: Str, line: Int) {
+  claim succeeds == (key_of(value) == key_of(first))
+
+  // Keys are slow to make, and most rows spell the value as the first does.
+  if value != first and key_of(value) != key_of(first) {
+    fail BadRow { line, problem: "{column} differs from the first fill's" }
   }
 }
 
