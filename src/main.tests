@@ -537,3 +537,25 @@ test "a side or a code may be respelled, and the orders' are ignored" with scena
       == trades_table("A,500.0000,100\nA,506.0000,100\nB,500.0000,100\nB,506.0000,100\n")
   })
 }
+
+fn warning(file: Str) -> Text {
+  "share-out: {file}: the last line has no line ending, so the file may be cut short\n"
+}
+
+test "fills that are cut short are shared out, with a warning" with scenarios {
+  with_tool(() => {
+    write_inputs("A,200\nB,200\n", "F1,200,500\nF2,200,50", "")
+    trades = trades_table("A,50.0000,100\nA,500.0000,100\nB,50.0000,100\nB,500.0000,100\n")
+    expect run_command("orders fills --csv trades")
+      == CommandResult { ..trades, stderr: warning("fills") }
+  })
+}
+
+test "a scale that's cut short is billed by, with a warning" with scenarios {
+  with_tool(() => {
+    write_inputs("A,200\nB,200\n", "F1,400,5000\n", "0,1.15,0\n1000000,0.9,25")
+    bills = bills_table("A,200,1000000,9013,901,1009914\nB,200,1000000,9012,901,1009913\n")
+    expect run_command("orders fills --fees fees --csv bills")
+      == CommandResult { ..bills, stderr: warning("fees") }
+  })
+}
