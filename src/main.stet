@@ -61,6 +61,11 @@ fn read_csv<T: Owned>(
   file: cli.File,
   parse: fn(Str) -> T fails csv.ParseError | csv.RecordError | input.BadRow | input.EmptyScale,
 ) -> T {
+  // A file that stops in mid-line gets a warning, and no other does.
+  claim every io.read_text(_) returned text {
+    (Log.line called) == (text.size > 0 and text[text.size - 1] != '\n')
+  }
+
   text = io.read_text(file.path()) catch e { fail Failure { fault: :unreadable, message: "{e}" } }
   parse(text) catch e { fail Failure { fault: :bad_input, message: "{file}: {e}" } }
 }
@@ -195,6 +200,7 @@ fn run(options: Options) {
   claim OldModule.deal.calls.size <= 1 and io.write_stdout.calls.size <= 1
   claim if succeeds { io.write_stdout returned _ }
   claim never uses Stdout except [io.write_stdout]
+  claim never uses files except [read_csv]
 
   block = read_block(options)
   fees = read_scale(options)

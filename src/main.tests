@@ -559,3 +559,36 @@ test "a scale that's cut short is billed by, with a warning" with scenarios {
       == CommandResult { ..bills, stderr: warning("fees") }
   })
 }
+
+test "wherever a file is cut, it's only used without a warning at a line's end" with scenarios {
+  (file, whole) = each(("orders", example_orders), ("fills", example_fills), ("fees", example_fees))
+  bytes = copy whole.replace("\n", each("\n", "\r\n")).bytes
+  with_tool(() => {
+    for size in 0..=bytes.size {
+      write_file(file, bytes[..size])
+      result = run_command("orders fills --fees fees")
+      if result.exit_code != 0 {
+        expect result.stdout == ""
+      } else {
+        expect result.stderr == if bytes[..size].ends_with("\n") { "" } else { warning(file) }
+      }
+    }
+  })
+}
+
+test "each file with no last line ending gets one warning, and the same output" with scenarios {
+  table = each("", " --csv bills", " --csv trades")
+  files = [("orders", example_orders), ("fills", example_fills), ("fees", example_fees)]
+  are_cut = files.map(_ => each(false, true))
+  with_tool(() => {
+    var expected = run_command("orders fills --fees fees{table}")
+    expect expected.exit_code == 0 and expected.stderr == ""
+    for at, (file, whole) in files {
+      if not are_cut[at] { continue }
+      write_file(file, whole.trim_suffix("\n"))
+      expected.stderr += warning(file)
+    }
+
+    expect run_command("orders fills --fees fees{table}") == expected
+  })
+}
