@@ -17,6 +17,7 @@
 11. No fund that receives shares is billed less commission than the minimum.
 12. A fund that receives nothing pays nothing.
 13. Fills whose `side` or `code` differ are never shared out together.
+14. No file that stops in mid-line is used without a warning.
 
 ## Other rules
 - The filled lots are shared in proportion to the orders. Each fund gets its share rounded down, and the lots left over go to the largest remainders, with a tie going to the fund that's listed first.
@@ -28,6 +29,7 @@
 - A fund or a fill whose name is blank or repeated is refused. Case, spaces at either end, and invisible or control characters don't count, and nor do width and the other forms that Unicode's NFKC makes equal, such as ㈱ and (株). Voicing marks do count, and so does a space inside a name, of either width. Names are printed as they were written.
 - If a fill's `side` and `code` both differ from the first fill's, the message names the side. A row's other mistakes come first, so a row of totals with no side is still refused as a total.
 - Columns are found by name, in lower case, and other columns are ignored, though no two may have the same name. ASCII spaces and tabs around a cell are dropped. A full-width space beside a number is refused, and so is a space outside a cell's quotes. A file in Shift JIS has to be converted first.
+- The warning about a last line comes as the file is read, so it also comes before a refusal that the cut may explain. An empty file gets none, and is always refused.
 - A price is in yen, is more than 0, and has at most four decimal places. A block may cost up to about 922 trillion yen, which is the most that can be counted exactly.
 - No block is refused for the time that it would take, and the search doesn't stop early.
 - Prices and costs are shown exactly, so a fraction of a yen isn't rounded, except in the bills. Averages and spreads are each rounded half up to four places, so a spread may differ by 0.0001 from the difference of the averages that are shown.

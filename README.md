@@ -17,7 +17,9 @@ A fund or a fill that's listed twice is refused, even in another case or width, 
 
 > Total, Totals, Subtotal, Grand total, Sum, 計, 合計, 小計, 総計, 総合計, 集計
 
-A name that only contains one, like `Total Return`, is accepted. A total under any other name isn't noticed, and nor is a file that was cut short. A name with a free-standing voicing mark, such as `ファント゛`, isn't taken for `ファンド` or `ﾌｧﾝﾄﾞ`, so a row that's repeated in that spelling gets a second share.
+A name that only contains one, like `Total Return`, is accepted. A total under any other name isn't noticed. A name with a free-standing voicing mark, such as `ファント゛`, isn't taken for `ファンド` or `ﾌｧﾝﾄﾞ`, so a row that's repeated in that spelling gets a second share.
+
+If the last line of the orders, the fills or the scale has no line ending, a warning on standard error says that the file may be cut short. Good files can lack one too, so the output and the exit code are the same.
 
 The report begins like this, and goes on to list the allocations and to reconcile them with each fill. example/report.txt has all of it.
 
@@ -70,6 +72,7 @@ The proofs cover the work between reading and printing. It's only tested that yo
 - No order or fill is named like a total, or has the same name as another. Which names count as totals, or as the same, is only tested.
 - All the fills have the same `side` and the same `code`. Finding those columns, and which values count as the same, is only tested.
 - In a scale, `over` starts at 0 and rises.
+- A line goes to standard error just when the file stops in mid-line. Its wording is only tested.
 
 **Proved,** from the orders and fills as they were read:
 - They're accepted as a block unless there are no fills, more was filled than ordered, or the shares or the cost are too large to count.

@@ -67,6 +67,11 @@ fn read_csv<T: Owned>(
   }
 
   text = io.read_text(file.path()) catch e { fail Failure { fault: :unreadable, message: "{e}" } }
+  if not text.is_empty() and not text.ends_with("\n") {
+    warning = "{file}: the last line has no line ending, so the file may be cut short"
+    Log.line("share-out: {system.unquoted_line(warning)}")
+  }
+
   parse(text) catch e { fail Failure { fault: :bad_input, message: "{file}: {e}" } }
 }
 

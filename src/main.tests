@@ -86,7 +86,8 @@ test "a damaged file is either shared out or refused" (position: u8, new_byte: u
     write_file("damaged", fills)
     result = run_command("orders damaged")
     if result.exit_code == 0 {
-      expect result.stdout.contains("Reconciliation") and result.stderr == ""
+      expect result.stdout.contains("Reconciliation")
+      expect result.stderr == if fills.ends_with("\n") { "" } else { warning("damaged") }
     } else {
       expect result.exit_code == (if fills.utf8() is none { 2 } else { 1 }) and result.stdout == ""
     }
