@@ -593,3 +593,26 @@ test "each file with no last line ending gets one warning, and the same output" 
     expect run_command("orders fills --fees fees{table}") == expected
   })
 }
+
+test "ditto marks that hide a row are refused, and nothing is printed" with scenarios {
+  (file, text, line) = each(
+    ("orders", "fund,shares,note\nA,1000,\"\nB,600,\"\nC,1000,\n", 2),
+    ("fills", "fill,venue,shares,price\nF1,TSE,200,500\nF2,\",200,503\nF3,\",200,506\n", 3),
+    ("fees", "over,percent,plus,note\n0,1.15,0,\"\n1000000,0.9,2500,\"\n", 2),
+  )
+
+  problem = "a cell holds a comma and a line break, so a stray quote may have hidden a row"
+  with_tool(() => {
+    write_file(file, text)
+    expect run_command("orders fills --fees fees") == refusal(1, "{file}: line {line}: {problem}")
+  })
+}
+
+test "a cell may hold a comma, or a line break" with scenarios {
+  with_tool(() => {
+    write_file("orders", "fund,shares,note\nA,200,\"by phone\nat 9:00\"\nB,200,\"new, from May\"\n")
+    write_file("fills", "fill,shares,price\nF1,200,500\nF2,200,506\n")
+    expect run_command("orders fills --csv trades")
+      == trades_table("A,500.0000,100\nA,506.0000,100\nB,500.0000,100\nB,506.0000,100\n")
+  })
+}
