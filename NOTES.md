@@ -18,6 +18,7 @@
 12. A fund that receives nothing pays nothing.
 13. Fills whose `side` or `code` differ are never shared out together.
 14. No file that stops in mid-line is used without a warning.
+15. No row is ever lost inside another row's cell.
 
 ## Other rules
 - The filled lots are shared in proportion to the orders. Each fund gets its share rounded down, and the lots left over go to the largest remainders, with a tie going to the fund that's listed first.
@@ -29,6 +30,7 @@
 - A fund or a fill whose name is blank or repeated is refused. Case, spaces at either end, and invisible or control characters don't count, and nor do width and the other forms that Unicode's NFKC makes equal, such as ㈱ and (株). Voicing marks do count, and so does a space inside a name, of either width. Names are printed as they were written.
 - If a fill's `side` and `code` both differ from the first fill's, the message names the side. A row's other mistakes come first, so a row of totals with no side is still refused as a total.
 - Columns are found by name, in lower case, and other columns are ignored, though no two may have the same name. ASCII spaces and tabs around a cell are dropped. A full-width space beside a number is refused, and so is a space outside a cell's quotes. A file in Shift JIS has to be converted first.
+- A cell that holds a comma and a line break is reported ahead of the file's other mistakes, unless the CSV is malformed at or before that row. A lone CR counts as a line break.
 - The warning about a last line comes as the file is read, so it also comes before a refusal that the cut may explain. An empty file gets none, and is always refused.
 - A price is in yen, is more than 0, and has at most four decimal places. A block may cost up to about 922 trillion yen, which is the most that can be counted exactly.
 - No block is refused for the time that it would take, and the search doesn't stop early.

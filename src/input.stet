@@ -41,7 +41,7 @@ pub fn parse_orders(text: Str, lot_size: Count) -> List<Order> {
     }
   }
 
-  var rows = csv.named_reader(text, ','), names = Set<Text>(), orders = List<Order>()
+  var rows = rows_of(text), names = Set<Text>(), orders = List<Order>()
   while rows.next() {
     invariant every order in orders { names.has(key_of(order.fund)) }
 
@@ -76,7 +76,7 @@ pub fn parse_fills(text: Str, lot_size: Count) -> List<Fill> {
     }
   }
 
-  var rows = csv.named_reader(text, ','), names = Set<Text>(), fills = List<Fill>()
+  var rows = rows_of(text), names = Set<Text>(), fills = List<Fill>()
   var first_row: FillRow? = none
   while rows.next() {
     invariant every fill in fills { names.has(key_of(fill.id)) }
@@ -109,7 +109,7 @@ pub fn parse_scale(text: Str) -> Scale {
     every at in 1..result.size { result[at - 1].over.value() < result[at].over.value() }
   }
 
-  var rows = csv.named_reader(text, ','), tiers = List<Tier>()
+  var rows = rows_of(text), tiers = List<Tier>()
   while rows.next() {
     TierRow { over, percent, plus } = rows.decode<TierRow>(trimmed)
     if tiers.is_empty() and not over.is_zero() {
@@ -124,6 +124,22 @@ pub fn parse_scale(text: Str) -> Scale {
   }
 
   Scale.of(tiers) else fail EmptyScale {}
+}
+
+// Two stray quotes, such as ditto marks, make one cell of all that's between them. If that takes in
+// a row, it takes in the row's commas and a line break.
+fn rows_of(text: Str) -> csv.Reader {
+  // This reader sees the header as a row, and doesn't mind a row that the quotes have left short.
+  // If the CSV is malformed, the named reader reports that, after any mistake in an earlier row.
+  var rows = csv.reader(text, ',')
+  while rows.next() catch _ { false } {
+    if rows.row.any(cell => cell.has(',') and (cell.has('\n') or cell.has('\r'))) {
+      problem = "a cell holds a comma and a line break, so a stray quote may have hidden a row"
+      fail BadRow { line: rows.line, problem }
+    }
+  }
+
+  csv.named_reader(text, ',')
 }
 
 // A repeated name is most likely a row that was pasted twice, so it's refused and not merged.

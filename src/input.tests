@@ -360,6 +360,9 @@ test "wherever ditto marks are in two columns of notes, a file is read whole or 
       }
     }
 
+    // These two make a heading of a line break alone, which is allowed. The row becomes headings.
+    if cells[0].last() == `"` and cells[1][0] == `"` { continue }
+
     read = file.rows_read(cells.map(row => row.join(",") + ending).join("")) catch _ {
       expect marks != 0
       continue

@@ -205,7 +205,10 @@ fn run(options: Options) {
   claim OldModule.deal.calls.size <= 1 and io.write_stdout.calls.size <= 1
   claim if succeeds { io.write_stdout returned _ }
   claim never uses Stdout except [io.write_stdout]
+
+  // No file gets past the checks for a cut and for a hidden row.
   claim never uses files except [read_csv]
+  claim never uses csv.named_reader except [input.rows_of]
 
   block = read_block(options)
   fees = read_scale(options)

@@ -381,10 +381,11 @@ test "the trades are listed by fund and then by price, with or without a scale" 
 }
 
 test "the trades quote a name, and leave out a fund that receives nothing" with scenarios {
+  name = each("\"年金,ﾌｧﾝﾄﾞ\"", "\"年金\nﾌｧﾝﾄﾞ\"")
   with_tool(() => {
-    write_inputs("Tiny,1000\n\"年金,\nﾌｧﾝﾄﾞ\",9000\n", "F1,2000,0.0001\n", "")
+    write_inputs("Tiny,1000\n{name},9000\n", "F1,2000,0.0001\n", "")
     expect run_command("orders fills --lot 1000 --csv trades")
-      == trades_table("\"年金,\nﾌｧﾝﾄﾞ\",0.0001,2000\n")
+      == trades_table("{name},0.0001,2000\n")
   })
 }
 
