@@ -347,28 +347,38 @@ fn File.rows_read(self, text: Str) -> List<Text> {
   }
 }
 
+// Each bit of `marks` says whether one of the empty cells gets a ditto mark.
+fn put_ditto_marks(edit rows: [List<Text>], marks: Int) {
+  var left = marks
+  for edit row in rows {
+    for edit cell in row {
+      if not cell.is_empty() { continue }
+      if left % 2 == 1 { cell = `"` }
+      left /= 2
+    }
+  }
+}
+
+fn expect_whole_or_refused(file: File, cells: [List<Text>], ending: Str, may_refuse: Bool) {
+  read = file.rows_read(cells.map(row => row.join(",") + ending).join("")) catch _ {
+    expect may_refuse
+    return
+  }
+
+  expect read == ["0", "1", "2"]
+}
+
 test "wherever ditto marks are in two columns of notes, a file is read whole or refused" {
   file = each(File.all)
   (first, second, ending) = (each(0..4), each(0..5), each("\n", "\r\n"))
   for marks in 0..256 {
-    var cells = file.cells([first, second]), left = marks
-    for edit row in cells {
-      for edit cell in row {
-        if not cell.is_empty() { continue }
-        if left % 2 == 1 { cell = `"` }
-        left /= 2
-      }
-    }
+    var cells = file.cells([first, second])
+    put_ditto_marks(edit cells, marks)
 
     // These two make a heading of a line break alone, which is allowed. The row becomes headings.
     if cells[0].last() == `"` and cells[1][0] == `"` { continue }
 
-    read = file.rows_read(cells.map(row => row.join(",") + ending).join("")) catch _ {
-      expect marks != 0
-      continue
-    }
-
-    expect read == ["0", "1", "2"]
+    expect_whole_or_refused(file, cells, ending, may_refuse: marks != 0)
   }
 }
 
@@ -404,4 +414,24 @@ test "a stray quote is blamed in a name or a figure, and in a row that it leaves
 
 test "a misplaced quote isn't reported ahead of an earlier mistake" {
   expect parse_orders("fund,shares\nA,150\nB,\"\n", 100) fails BadRow { line: 2, .. }
+}
+
+test "a row can't be lost in a cell that has its commas, beside one that has its line break" {
+  lines: List<Text> = ["a,b,fund,shares,c,d,e", `x,x,A,100,",","`, `",",B,200,x,x,"`]
+  expect parse_orders(lines.join("\n") + "\n", 100) fails BadRow { line: 2, .. }
+}
+
+test "wherever ditto marks are in two rows of many notes, a file is read whole or refused" {
+  (file, before, ending) = (each(File.all), each(0..=6), each("\n", "\r\n"))
+  plain = file.cells(List.filled_by(6, at => if at < before { Size(0) } else { Size(9) }))
+  for marks in 0..4096 {
+    var cells = copy plain
+    put_ditto_marks(edit cells[1..3], marks)
+    expect_whole_or_refused(file, cells, ending, may_refuse: marks != 0)
+  }
+}
+
+test "a note of a line break alone is accepted, unless the lines around it could be two rows" {
+  row = each("x,A,100,\"\n\",x", "\"a,b\",A,100,\"\n\",x", "x,A,100,\"\n\",\"a,b,c,d,e\"")
+  expect parse_orders("a,fund,shares,b,c\n{row}\n", 100) == [Order { fund: "A", lots: 1 }]
 }
