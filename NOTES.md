@@ -1,7 +1,7 @@
 # Notes
 
 ## Open questions
-1. What should happen if the block's commission is too small to give every fund the minimum? A commission of 36,323 can't cover three funds at 12,109 each. Billing each the minimum would collect more than the block's commission, against rule 9, and billing less would break rule 11. So for now the run is refused, and the message gives the highest minimum that would do. The owner might rather raise the block's commission, or lower the minimum for that block.
+None.
 
 ## Rules that must always hold
 1. Each fund receives exactly the quantity that the old module settled, in whole lots.
