@@ -1,7 +1,7 @@
 # Notes
 
 ## Open questions
-None.
+1. Is it right to refuse one kind of row whose cells each have only commas or only a line break? Under `a,b,fund,shares,c,d,e`, the lines `x,x,A,100,",","` and `",",B,200,x,x,"` read as one row, with B inside a cell that has no line break. The owner asked that such cells be accepted, and also for rule 15. So for now a row is refused if one of its cells is just a line break, and two of its lines each have the commas of a whole row.
 
 ## Rules that must always hold
 1. Each fund receives exactly the quantity that the old module settled, in whole lots.

@@ -19,7 +19,7 @@ A fund or a fill that's listed twice is refused, even in another case or width, 
 
 A name that only contains one, like `Total Return`, is accepted. A total under any other name isn't noticed. A name with a free-standing voicing mark, such as `ファント゛`, isn't taken for `ファンド` or `ﾌｧﾝﾄﾞ`, so a row that's repeated in that spelling gets a second share.
 
-Two stray quotes, such as ditto marks in a column of notes, make one cell of the rows between them. So a cell that holds both a comma and a line break is refused, in any column of the orders, the fills or the scale, and in the header too.
+Two stray quotes, such as ditto marks in a column of notes, make one cell of the rows between them. So a cell that holds both a comma and a line break is refused, in any column of the orders, the fills or the scale, and in the header too. So is a row that has a cell of just a line break, if two of its lines each have the commas of a whole row.
 
 If the last line of the orders, the fills or the scale has no line ending, a warning on standard error says that the file may be cut short. Good files can lack one too, so the output and the exit code are the same.
 

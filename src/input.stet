@@ -137,9 +137,21 @@ fn rows_of(text: Str) -> csv.Reader {
       problem = "a cell holds a comma and a line break, so a stray quote may have hidden a row"
       fail BadRow { line: rows.line, problem }
     }
+
+    if is_rows_run_together(rows.row) {
+      problem = "two lines are read as one row, so a stray quote may have hidden a row"
+      fail BadRow { line: rows.line, problem }
+    }
   }
 
   csv.named_reader(text, ',')
+}
+
+// A ditto mark at a line's end, and one at the next line's start, give the line break a cell of its
+// own. Other marks can then hide the commas, but each line still has enough for a whole row.
+fn is_rows_run_together(row: [Text]) -> Bool {
+  row.any(cell => cell.is_blank() and cell.has('\n'))
+    and row.join(",").lines().count(line => line.count(",") >= row.size - 1) >= 2
 }
 
 // A repeated name is most likely a row that was pasted twice, so it's refused and not merged.
