@@ -25,14 +25,19 @@ def check_many_equal_funds():
     assert "In rotation  0.3333\nNow          0.3333\n" in report
 
 
+def timed(orders, fills, most_seconds):
+    """Returns the processor's seconds, and the report."""
+    before = resource.getrusage(resource.RUSAGE_CHILDREN)
+    report = run(orders, fills, most_seconds)
+    after = resource.getrusage(resource.RUSAGE_CHILDREN)
+    return (after.ru_utime + after.ru_stime) - (before.ru_utime + before.ru_stime), report
+
+
 def processor_seconds(sizes, prices, fund_count):
     """The funds come in equal groups, one for each size, and each price gets an equal fill."""
     orders = [sizes[at * len(sizes) // fund_count] for at in range(fund_count)]
     fills = [(sum(orders) // len(prices), price) for price in prices]
-    before = resource.getrusage(resource.RUSAGE_CHILDREN)
-    run(orders, fills, most_seconds=300)
-    after = resource.getrusage(resource.RUSAGE_CHILDREN)
-    return (after.ru_utime + after.ru_stime) - (before.ru_utime + before.ru_stime)
+    return timed(orders, fills, most_seconds=300)[0]
 
 
 def check_growth(rng):
@@ -46,8 +51,28 @@ def check_growth(rng):
     assert many < 180 * few, f"sizes {sizes}, prices {prices}: {few:.2f} s, and then {many:.2f} s"
 
 
+def check_listings(sizes, fills):
+    """Listing the orders by size takes about as long as mixing them. Returns the reports."""
+    upward = sorted(sizes)
+    mixed = random.Random(1).sample(upward, len(upward))
+
+    # The mixed orders are timed first and last, in case the machine's load changes.
+    runs = [timed(orders, fills, most_seconds=60) for orders in (mixed, upward, upward[::-1], mixed)]
+    first, up, down, last = seconds = [seconds for seconds, _ in runs]
+    assert max(up, down) < 3 * max(first, last), f"mixed, upward, downward and mixed took {seconds}"
+    return [report for _, report in runs]
+
+
+def check_graded_funds():
+    for report in check_listings(range(1, 1001), [(25_025, 500 + at / 2) for at in range(20)]):
+        assert "Now          0.2505\n" in report
+    for report in check_listings(range(2, 1001, 2), [(12, 500 + at * 21 // 20_000 / 2) for at in range(20_000)]):
+        assert "Now          0.0007\n" in report
+
+
 if __name__ == "__main__":
     generator = random.Random(1)
     for _ in range(3):
         check_growth(generator)
     check_many_equal_funds()
+    check_graded_funds()
