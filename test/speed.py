@@ -4,6 +4,7 @@ import os
 import random
 import resource
 import subprocess
+from itertools import accumulate
 
 
 def run(orders, fills, most_seconds):
@@ -70,9 +71,20 @@ def check_graded_funds():
         assert "Now          0.0007\n" in report
 
 
+def check_drawn_listings(rng):
+    """Sizes that are spread evenly, skewed or mostly small, and prices that rise, fall or wander."""
+    for size in (lambda: rng.randint(1, 1000), lambda: int(rng.lognormvariate(5, 1)) + 1, lambda: rng.choice([1, rng.randint(1, 900)])):
+        for steps in ([0.5], [-0.5], [-0.5, 0.5, 1]):
+            sizes = [size() for _ in range(400)]
+            count = rng.choice([3, 10, 30])
+            prices = accumulate((rng.choice(steps) for _ in range(count - 1)), initial=500)
+            check_listings(sizes, [(sum(sizes) // count, price) for price in prices])
+
+
 if __name__ == "__main__":
     generator = random.Random(1)
     for _ in range(3):
         check_growth(generator)
     check_many_equal_funds()
     check_graded_funds()
+    check_drawn_listings(generator)
