@@ -44,7 +44,7 @@ pub spec fn is_rising(costs: [Int]) -> Bool {
   }
 }
 
-spec fn has_no_repeats(fills: [Size]) -> Bool {
+pub spec fn has_no_repeats(fills: [Size]) -> Bool {
   every j in 0..fills.size {
     every i in 0..j { fills[i] != fills[j] }
   }

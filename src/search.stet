@@ -10,7 +10,7 @@ part proofs/search
 
 import ./allocation { Allocation, Lots, Portion, Swap, two_funds_fit }
 import ./block { Count, lot_cost }
-import ./hand { Hand, are_pair_costs, is_rising }
+import ./hand { Hand, are_pair_costs, has_no_repeats, is_rising }
 import ./narrowing {
   Exchange, Narrowing, direction_is_ignored, ends_have_to_move, further_is_no_better,
   wrong_way_is_no_better,
@@ -58,17 +58,18 @@ fn sweep(edit narrowing: Narrowing, edit hands: [Hand], kind: Kind) -> Bool {
   claim are_hands_of(hands, narrowing.after)
   claim narrowing.before == old narrowing.before
   claim if result { narrowing.is_further_than(old narrowing) }
-  claim result or narrowing == old narrowing and are_settled(narrowing, hands.size, kind)
+  claim result or narrowing == old narrowing and are_settled(narrowing, kind)
 
   spec start = narrowing
+  funds = outside_in(narrowing.after.portions)
   var has_changed = false
-  for a in 0..hands.size {
-    for b in 0..a {
+  for at, a in funds {
+    for done, b in funds[..at] {
       invariant if has_changed { narrowing.is_further_than(start) }
       invariant has_changed
         or narrowing == start
-          and are_settled(start, a, kind)
-          and every done in 0..b { is_settled(start, a, done, kind) }
+          and are_first_settled(start, funds, at, kind)
+          and every i in 0..done { is_settled(start, a, funds[i], kind) }
 
       while improve_pair(edit narrowing, edit hands, a, b, kind) {
         invariant if has_changed { narrowing.is_further_than(start) }
@@ -79,7 +80,44 @@ fn sweep(edit narrowing: Narrowing, edit hands: [Hand], kind: Kind) -> Bool {
     }
   }
 
+  proof if not has_changed { all_are_settled(start, funds, kind) }
   has_changed
+}
+
+// The funds that have lots: the dearest, the cheapest, the next dearest, and so on. In this order,
+// a sweep pairs opposites first. If it began with funds whose averages are alike, as they are when
+// the orders are listed by size, cost would creep from neighbor to neighbor for hundreds of sweeps.
+fn outside_in(portions: [Portion]) -> List<Size> {
+  claim never panics
+  claim every fund in result { fund < portions.size }
+  claim has_no_repeats(result)
+  claim every fund, portion in portions { portion.quantity == 0 or result.has(fund) }
+
+  var ranked = List<Size>()
+  for fund, portion in portions {
+    invariant every done in 0..fund { portions[done].quantity == 0 or ranked.has(done) }
+
+    if portion.quantity > 0 { ranked.push(fund) }
+  }
+
+  ranked.sort_with((a, b) => portions[a].purchase().is_cheaper_than(portions[b].purchase()))
+  from_both_ends(ranked)
+}
+
+// The last item, the first, the last but one, and so on.
+fn from_both_ends(items: [Size]) -> List<Size> {
+  claim never panics
+  claim every item in result { items.has(item) }
+  claim every item in items { result.has(item) }
+  claim if has_no_repeats(items) { has_no_repeats(result) }
+
+  last = items.size - 1
+  taken = List.filled_by(items.size, at => items[if at % 2 == 0 { last - at / 2 } else { at / 2 }])
+  prove every at, item in items {
+    taken[if 2 * at < last { 2 * at + 1 } else { 2 * (last - at) }] == item
+  }
+
+  taken
 }
 
 // Makes an exchange between two funds, or returns false if none would help.
@@ -90,7 +128,10 @@ fn improve_pair(
   b: Size,
   kind: Kind,
 ) -> Bool {
-  proved require are_hands_of(hands, narrowing.after) and b < a < hands.size
+  proved require are_hands_of(hands, narrowing.after)
+    and a < hands.size
+    and b < hands.size
+    and a != b
   claim never panics
   claim are_hands_of(hands, narrowing.after)
   claim narrowing.before == old narrowing.before

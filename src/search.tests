@@ -1,5 +1,5 @@
 import random
-import ./block { Block, Price }
+import ./block { Block, Price, Yen }
 import ./samples { block_of }
 
 fn narrowed(block: Block) -> Narrowing { narrow(Allocation.by_rotation(block)) }
@@ -12,6 +12,12 @@ expect nearest_difference([10, 20, 30], [5, 18], 14) == (30, 18)
 expect nearest_difference([10, 20, 30], [5, 18], 15) == (20, 5)
 expect nearest_difference([10, 20, 30], [5, 18], 1) == (20, 18)
 expect nearest_difference([10, 20], [20, 30], 7) is none
+
+test "a sweep takes the funds from the two ends in turn, and leaves out those with no lots" {
+  costs: List<(Yen, Lots)> = [(503, 1), (0, 0), (1000, 2), (509, 1), (1506, 3), (505, 1)]
+  portions = costs.map(((cost, quantity)) => Portion { quantity, lots: [quantity], cost })
+  expect outside_in(portions) == [3, 2, 5, 4, 0]
+}
 
 test "a small fund no longer keeps all the early, cheap lots" {
   expect widths(narrowed(block_of([2, 6], [(4, 500), (4, 510)]))) == "6.6667 to 0.0000"

@@ -25,10 +25,17 @@ spec fn is_settled(narrowing: Narrowing, from: Int, to: Int, kind: Kind) -> Bool
   }
 }
 
-// The same holds of every two of the first `count` funds.
-spec fn are_settled(narrowing: Narrowing, count: Int, kind: Kind) -> Bool {
-  every a in 0..count {
-    every b in 0..a { is_settled(narrowing, a, b, kind) }
+// The same holds of every two funds.
+spec fn are_settled(narrowing: Narrowing, kind: Kind) -> Bool {
+  every a in 0..narrowing.after.portions.size {
+    every b in 0..narrowing.after.portions.size { is_settled(narrowing, a, b, kind) }
+  }
+}
+
+// It holds of every two of the first `count` funds in a list.
+spec fn are_first_settled(narrowing: Narrowing, funds: [Size], count: Int, kind: Kind) -> Bool {
+  count <= funds.size and every j in 0..count {
+    every i in 0..j { is_settled(narrowing, funds[j], funds[i], kind) }
   }
 }
 
@@ -197,9 +204,26 @@ proof fn refused_pair_is_settled(
   }
 }
 
+// A fund with no lots can't make an exchange, so the list may leave it out.
+proof fn all_are_settled(narrowing: Narrowing, funds: [Size], kind: Kind) {
+  require are_first_settled(narrowing, funds, funds.size, kind)
+  require every fund, portion in narrowing.after.portions {
+    portion.quantity == 0 or funds.has(fund)
+  }
+
+  claim are_settled(narrowing, kind)
+
+  prove every a in 0..narrowing.after.portions.size {
+    every b in 0..narrowing.after.portions.size { is_settled(narrowing, a, b, kind) }
+  } by {
+    if funds.find(a) is some(j) and funds.find(b) is some(i) and j < i {
+      settled_both_ways(narrowing, b, a, kind)
+    }
+  }
+}
+
 proof fn nothing_is_left(narrowing: Narrowing) {
-  require are_settled(narrowing, narrowing.after.portions.size, :one_lot),
-    are_settled(narrowing, narrowing.after.portions.size, :two_lots)
+  require are_settled(narrowing, :one_lot), are_settled(narrowing, :two_lots)
   claim every exchange: Exchange {
     if exchange.times == 1 and exchange.is_possible(narrowing.after.portions) {
       not narrowing.is_narrowed_by(
@@ -210,8 +234,6 @@ proof fn nothing_is_left(narrowing: Narrowing) {
     }
   } by {
     kind: Kind = if exchange.second is none { :one_lot } else { :two_lots }
-    if exchange.from < exchange.to {
-      settled_both_ways(narrowing, exchange.to, exchange.from, kind)
-    }
+    prove is_settled(narrowing, exchange.from, exchange.to, kind)
   }
 }
