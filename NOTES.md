@@ -25,6 +25,7 @@
 - Only the gap is limited, so the worst average may rise. Averages of 500 and 506 in the rotation can become 508 and 503.3333.
 - An exchange is one lot for one, or two for two, between two funds.
 - An exchange that leaves the spread as it is may also be made, if it brings its two funds' averages closer. So the funds in the middle are evened out too.
+- Once no exchange helps, the funds that are tied at the best or the worst average each try an exchange of one lot. Those are kept only if together they narrow the spread.
 - A fund whose share comes to no lots is listed with no average, and doesn't count in the spread.
 - A block is refused if it has no fills, if more was filled than ordered, or if an order or a fill isn't a positive whole number of lots.
 - A fund or a fill whose name is blank or repeated is refused. Case, spaces at either end, and invisible or control characters don't count, and nor do width and the other forms that Unicode's NFKC makes equal, such as ㈱ and (株). Voicing marks do count, and so does a space inside a name, of either width. Names are printed as they were written.

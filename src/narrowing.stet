@@ -35,7 +35,7 @@ pub type Narrowing {
 
   claim every fund in @outliers { fund < @after.portions.size }
 
-pub fn Narrowing.new(start: Allocation) -> Narrowing {
+pub fn Narrowing.new(take start: Allocation) -> Narrowing {
   claim never panics
   claim result.before == start and result.after == start
 
@@ -182,6 +182,30 @@ pub fn Narrowing.try_exchange(edit self, exchange: Exchange) -> Bool {
   @spread_after = spread
   if @outliers.has(from) or @outliers.has(to) { @outliers = find_outliers(@after.purchases()) }
   proof exchange_makes_progress(earlier, self, from, to, transfer.units)
+  true
+}
+
+pub spec fn has_same_quantities(a: Allocation, b: Allocation) -> Bool {
+  a.block == b.block
+    and every fund, portion in a.portions { portion.quantity == b.portions[fund].quantity }
+}
+
+// Takes the outcome of several exchanges, if together they narrow the spread.
+pub fn Narrowing.try_outcome(edit self, take outcome: Allocation) -> Bool {
+  proved require has_same_quantities(outcome, @after)
+  claim never panics
+  claim @before == old @before
+  claim if result { @is_further_than(old self) } else { self == old self }
+
+  spec earlier = self
+  proof some_fund_has_lots(outcome)
+  spread = Spread.of(outcome.purchases())
+  if not spread.is_narrower_than(@spread_after) { return false }
+
+  @after = outcome
+  @spread_after = spread
+  @outliers = find_outliers(@after.purchases())
+  proof narrower_makes_progress(earlier, self)
   true
 }
 

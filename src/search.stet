@@ -6,15 +6,16 @@
 //
 // The search ends because each exchange either narrows the spread, or keeps it and lowers the
 // variance of the averages, so no allocation comes up twice.
-part proofs/search
+part ends, proofs/search
 
 import ./allocation { Allocation, Lots, Portion, Swap, two_funds_fit }
 import ./block { Count, lot_cost }
 import ./hand { Hand, are_pair_costs, has_no_repeats, is_rising }
 import ./narrowing {
-  Exchange, Narrowing, direction_is_ignored, ends_have_to_move, further_is_no_better,
-  wrong_way_is_no_better,
+  Exchange, Narrowing, direction_is_ignored, ends_have_to_move, exchange_fits, further_is_no_better,
+  has_same_quantities, wrong_way_is_no_better,
 }
+import ./spread { Purchase, Spread, transferred }
 
 type Kind = one_lot | two_lots
 
@@ -25,7 +26,14 @@ spec fn are_hands_of(hands: [Hand], allocation: Allocation) -> Bool {
   }
 }
 
-pub fn narrow(start: Allocation) -> Narrowing {
+fn hands_of(allocation: Allocation) -> List<Hand> {
+  claim never panics
+  claim are_hands_of(result, allocation)
+
+  allocation.portions.map(portion => Hand.new(allocation.block, portion.lots))
+}
+
+pub fn narrow(take start: Allocation) -> Narrowing {
   claim terminates
   claim never panics
   claim result.before == start
@@ -37,8 +45,24 @@ pub fn narrow(start: Allocation) -> Narrowing {
     }
   }
 
+  var hands = hands_of(start)
   var narrowing = Narrowing.new(start)
-  var hands = start.portions.map(portion => Hand.new(start.block, portion.lots))
+  settle(edit narrowing, edit hands)
+
+  // Going around again would gain a little more, but each time takes several sweeps.
+  if move_ends(edit narrowing, edit hands) { settle(edit narrowing, edit hands) }
+
+  proof nothing_is_left(narrowing)
+  narrowing
+}
+
+// Makes exchanges until none helps.
+fn settle(edit narrowing: Narrowing, edit hands: [Hand]) {
+  proved require are_hands_of(hands, narrowing.after)
+  claim never panics
+  claim are_hands_of(hands, narrowing.after)
+  claim narrowing.before == old narrowing.before
+  claim are_settled(narrowing, :one_lot) and are_settled(narrowing, :two_lots)
 
   // Exchanges of two lots take far longer to find, so they wait until no single lot helps, and are
   // only tried where they could narrow the spread.
@@ -46,9 +70,6 @@ pub fn narrow(start: Allocation) -> Narrowing {
       or sweep(edit narrowing, edit hands, :two_lots) {
     decreases (narrowing.width_left(), narrowing.variance_left())
   }
-
-  proof nothing_is_left(narrowing)
-  narrowing
 }
 
 // Evens out each pair of funds in turn, and returns whether it made any exchange.

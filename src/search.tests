@@ -32,6 +32,18 @@ test "two lots are exchanged where no single lot would help" {
   expect widths(narrowed(block)) == "0.5000 to 0.0000"
 }
 
+test "funds that are tied at an end move together, where none could narrow the spread alone" {
+  // Single exchanges leave both small funds at 519, and the others at 510.3333. They need the two
+  // lots at 508.
+  block = block_of([3, 1, 1, 3], [(2, 504), (2, 508), (4, 519)])
+  expect widths(narrowed(block)) == "11.3333 to 6.0000"
+}
+
+test "tied funds stay as they are if moving them all wouldn't narrow the spread" {
+  narrowing = narrowed(block_of([1, 1, 9], [(1, 502), (1, 502), (5, 500), (4, 502)]))
+  expect narrowing.after == narrowing.before
+}
+
 test "a block with one fund or one price is left as it is" {
   block = each(block_of([3], [(1, 500), (2, 510)]), block_of([1, 2], [(1, 500), (2, 500)]))
   narrowing = narrowed(block)

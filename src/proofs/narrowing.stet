@@ -243,7 +243,7 @@ pub proof fn narrower_spread_is_noticed(
 }
 
 // Each fund's cost can still be counted after an exchange, and so can each step on the way.
-proof fn exchange_fits(allocation: Allocation, exchange: Exchange) {
+pub proof fn exchange_fits(allocation: Allocation, exchange: Exchange) {
   require exchange.is_possible(allocation.portions)
 
   spec block = allocation.block

@@ -97,6 +97,16 @@ proof fn spread_scales(narrowing: Narrowing) {
   same_sign(scaled_width(spread, scale), denominator(spread), numerator(spread), scale)
 }
 
+proof fn narrower_makes_progress(earlier: Narrowing, later: Narrowing) {
+  require later.before == earlier.before, not is_no_wider(earlier.spread_after, later.spread_after)
+  claim later.is_further_than(earlier)
+
+  spread_scales(earlier)
+  spread_scales(later)
+  scale = common_multiple(earlier.before.portions)
+  scaling_keeps_widths(earlier.spread_after, later.spread_after, scale)
+}
+
 // The gap between two funds' averages, times both of their quantities.
 spec fn gap_between(a: Purchase, b: Purchase) -> Int {
   a.cost.units * b.lots - b.cost.units * a.lots
