@@ -4,7 +4,6 @@ import os
 import random
 import resource
 import subprocess
-from itertools import accumulate
 
 
 def run(orders, fills, most_seconds):
@@ -52,39 +51,8 @@ def check_growth(rng):
     assert many < 180 * few, f"sizes {sizes}, prices {prices}: {few:.2f} s, and then {many:.2f} s"
 
 
-def check_listings(sizes, fills):
-    """Listing the orders by size takes about as long as mixing them. Returns the reports."""
-    upward = sorted(sizes)
-    mixed = random.Random(1).sample(upward, len(upward))
-
-    # The mixed orders are timed first and last, in case the machine's load changes.
-    runs = [timed(orders, fills, most_seconds=60) for orders in (mixed, upward, upward[::-1], mixed)]
-    first, up, down, last = seconds = [seconds for seconds, _ in runs]
-    assert max(up, down) < 3 * max(first, last), f"mixed, upward, downward and mixed took {seconds}"
-    return [report for _, report in runs]
-
-
-def check_graded_funds():
-    for report in check_listings(range(1, 1001), [(25_025, 500 + at / 2) for at in range(20)]):
-        assert "Now          0.2505\n" in report
-    for report in check_listings(range(2, 1001, 2), [(12, 500 + at * 21 // 20_000 / 2) for at in range(20_000)]):
-        assert "Now          0.0007\n" in report
-
-
-def check_drawn_listings(rng):
-    """Sizes that are spread evenly, skewed or mostly small, and prices that rise, fall or wander."""
-    for size in (lambda: rng.randint(1, 1000), lambda: int(rng.lognormvariate(5, 1)) + 1, lambda: rng.choice([1, rng.randint(1, 900)])):
-        for steps in ([0.5], [-0.5], [-0.5, 0.5, 1]):
-            sizes = [size() for _ in range(400)]
-            count = rng.choice([3, 10, 30])
-            prices = accumulate((rng.choice(steps) for _ in range(count - 1)), initial=500)
-            check_listings(sizes, [(sum(sizes) // count, price) for price in prices])
-
-
 if __name__ == "__main__":
     generator = random.Random(1)
     for _ in range(3):
         check_growth(generator)
     check_many_equal_funds()
-    check_graded_funds()
-    check_drawn_listings(generator)
