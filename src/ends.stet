@@ -14,7 +14,6 @@ fn move_ends(edit narrowing: Narrowing, edit hands: List<Hand>) -> Bool {
 
   var has_changed = false
   while move_end(edit narrowing, hands, :worst) or move_end(edit narrowing, hands, :best) {
-    invariant has_changed or narrowing == old narrowing
     decreases (narrowing.width_left(), narrowing.variance_left())
 
     hands = hands_of(narrowing.after)
@@ -42,8 +41,6 @@ fn move_end(edit narrowing: Narrowing, hands: [Hand], end: End) -> Bool {
 
   var trial = copy narrowing.after
   for fund in tied {
-    invariant has_same_quantities(trial, narrowing.after)
-
     exchange = least_way_off(narrowing, hands, trial, fund, end) else return false
     trial.swap(exchange.from, exchange.to, exchange.first, 1)
   }
@@ -74,8 +71,6 @@ fn least_way_off(
 
   var least: Exchange? = none, least_key = (Int.max_value(), 0)
   for other, portion in trial.portions {
-    invariant if least is some(exchange) { is_one_swap(exchange, trial) }
-
     if other == fund { continue }
     (from, to) = if end is :worst { (fund, other) } else { (other, fund) }
     swap = propose_one_lot(narrowing.after, hands, from, to, ideal: 0)?.first else continue

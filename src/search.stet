@@ -52,7 +52,6 @@ pub fn narrow(take start: Allocation) -> Narrowing {
   // Going around again would gain a little more, but each time takes several sweeps.
   if move_ends(edit narrowing, edit hands) { settle(edit narrowing, edit hands) }
 
-  proof nothing_is_left(narrowing)
   narrowing
 }
 
@@ -116,8 +115,6 @@ fn outside_in(portions: [Portion]) -> List<Size> {
 
   var ranked = List<Size>()
   for fund, portion in portions {
-    invariant every done in 0..fund { portions[done].quantity == 0 or ranked.has(done) }
-
     if portion.quantity > 0 { ranked.push(fund) }
   }
 

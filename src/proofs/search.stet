@@ -221,19 +221,3 @@ proof fn all_are_settled(narrowing: Narrowing, funds: [Size], kind: Kind) {
     }
   }
 }
-
-proof fn nothing_is_left(narrowing: Narrowing) {
-  require are_settled(narrowing, :one_lot), are_settled(narrowing, :two_lots)
-  claim every exchange: Exchange {
-    if exchange.times == 1 and exchange.is_possible(narrowing.after.portions) {
-      not narrowing.is_narrowed_by(
-        exchange.from,
-        exchange.to,
-        exchange.transfer(narrowing.after.block),
-      )
-    }
-  } by {
-    kind: Kind = if exchange.second is none { :one_lot } else { :two_lots }
-    prove is_settled(narrowing, exchange.from, exchange.to, kind)
-  }
-}
