@@ -37,7 +37,28 @@ The report begins like this, and goes on to list the allocations and to reconcil
 
 It exits with 1 for a mistake in a file, 2 for a wrong option, a minimum that can't be met or a file that can't be read, 3 if the report or table couldn't be written, and 4 if the old module fails or deals wrongly.
 
-With 20,000 fills at half-yen ticks, 100 funds take about a second, 500 take several, and 2,000 take over two minutes and 1 GB of memory. The search goes over every pair of funds, and over them again until nothing helps, so the time grows at least with the square of their number. It also grows with the square of the number of different prices: 100 funds can take half a minute for just 2,000 fills, if each has a price of its own.
+## What isn't noticed
+These give wrong figures, with no warning:
+- A file of only sales, which is shared out as purchases.
+- A side or a stock under another header, such as `Side` or `銘柄`.
+- A file that's cut at a line's end.
+- A price of `2,500` without quotes, if it spills into an unused column that the row leaves off. It's read as 2 yen.
+- A ditto mark that ends the header, above a row that starts with one. That row is read as more headings, if all the later lines pair up in the same way.
+
+## How long it takes
+The times are about the same whether the orders are listed upward, downward or mixed. The prices here are at half-yen ticks, except in the last row.
+
+| Funds | Fills | Time |
+|-|-|-|
+| 1,000, of 100 to 100,000 shares | 20, from 500 to 509.5 | 5 s |
+| 500, of 200 to 100,000 shares | 20,000, rising over 10 yen | 5 s |
+| The same 500 | 20,000, rising over 50 yen | 8 s |
+| 100, of very different sizes | 20,000, at wandering prices | 1 s |
+| 500 of those | The same | 10 s |
+| 2,000 of those | The same | 2 minutes, and 1 GB of memory |
+| 100 | 2,000, each at a price of its own | 1 to 50 s |
+
+The search goes over every pair of funds, and over them again until nothing helps, so the time grows at least with the square of their number. It also grows with the square of the number of different prices.
 
 ## Bills and booking
     tmp/main example/orders.csv example/fills.csv --fees example/fees.csv
@@ -108,9 +129,11 @@ The claims are in src/, beside the code. The lemmas behind them are mostly in sr
 - The report and the tables have every row, with the right name and figure in each place. That includes each fund's sum to pay.
 - Reading the files, merging the trades and laying out the output don't crash.
 - Which files and options are refused as wrong in themselves, and each refusal's message and exit code.
+- No row is lost inside another row's cell. That's tried with ditto marks in up to six columns of notes.
 - The proved rule for a minimum gives the same bills as raising the funds to it round by round, as "Bills and booking" describes.
 - A run with good files, good options and a right deal always goes on to print its report or table.
 - A failure in Python, even a crash, ends with exit code 4.
-- How the time grows with the number of funds, by test/speed.py.
+- How the time grows with the number of funds, by test/speed.py, and that listing them by size isn't much slower than mixing them, by test/listings.py and test/graded.py.
+- Funds that are tied at an end of the spread move together, where that narrows it. test/spreads.py limits the total of the spreads of 400 blocks.
 
 test/audit.py runs the built program on about 190 blocks, of up to 100 funds and 20,000 fills, and up to the largest cost. For each one, it works out the quantities and the rotation for itself, checks every figure in the printed report, and looks for an exchange that would still narrow the spread. It also bills each block on a scale of its own, and checks the Bills section and both tables. test/minimum.py checks the table of bills with a minimum, on about 30 blocks of up to 1,000 funds, and up to the most shares and a minimum of a billion.

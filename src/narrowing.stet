@@ -1,5 +1,5 @@
 // An allocation that's being improved, beside the one that it started from. The search may propose
-// any exchange, but only this module can make one, so the claims here don't depend on the search.
+// any change, but only this module can make one, so the claims here don't depend on the search.
 part proofs/narrowing, proofs/progress
 
 import ./allocation {

@@ -4,7 +4,7 @@
 // would make their averages equal, and the spread can only grow with the distance from it on either
 // side. So of all the exchanges between two funds, only the nearest on each side is worth trying.
 //
-// The search ends because each exchange either narrows the spread, or keeps it and lowers the
+// The sweeps end because each exchange either narrows the spread, or keeps it and lowers the
 // variance of the averages, so no allocation comes up twice.
 part ends, proofs/search
 
