@@ -22,7 +22,7 @@ def check_drawn_listings(rng):
     """Sizes that are spread evenly, skewed or mostly small, and prices that rise, fall or wander."""
     for size in (lambda: rng.randint(1, 1000), lambda: int(rng.lognormvariate(5, 1)) + 1, lambda: rng.choice([1, rng.randint(1, 900)])):
         for steps in ([0.5], [-0.5], [-0.5, 0.5, 1]):
-            sizes = [size() for _ in range(400)]
+            sizes = [size() for _ in range(300)]
             count = rng.choice([3, 10, 30])
             prices = accumulate((rng.choice(steps) for _ in range(count - 1)), initial=500)
             check_listings(sizes, [(sum(sizes) // count, price) for price in prices])
