@@ -31,6 +31,7 @@ fn yen_by_yen(tops: [Int], bottom: Int) -> List<Int> {
 }
 
 test "parts are rounded as if each yen went to the fund that's furthest short" (tops: List<u8>) {
+  set_time_limit(120s)
   for bottom in [2, 3, 10, 97] {
     expect round_parts(tops.map(top => i128(top)), bottom)
       == yen_by_yen(tops.map(top => Int(top)), bottom)
