@@ -63,7 +63,7 @@ spec fn is_as_dealt(portions: [Portion], deal: Deal) -> Bool {
     }
 }
 
-// Rules 1, 2 and 5 of NOTES.md, for numbers that haven't been checked.
+// Rules 1 and 2 of NOTES.md, for numbers that haven't been checked.
 spec fn is_right(deal: Deal, block: Block) -> Bool {
   deal.quantities.size == block.orders.size
     and deal.lots.size == block.orders.size

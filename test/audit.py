@@ -160,7 +160,7 @@ def shown_average(hand):
 
 
 def in_whole_yen(figure, exact_parts):
-    """Shares out a figure of the block's bill, and checks rule 9 of NOTES.md on the way."""
+    """Shares out a figure of the block's bill, and checks rule 11 of NOTES.md on the way."""
     parts = [math.floor(exact) for exact in exact_parts]
     while sum(parts) < figure:
         remainders = [exact - part for exact, part in zip(exact_parts, parts)]

@@ -207,8 +207,8 @@ pub proof fn wrong_way_is_no_better(narrowing: Narrowing, from: Int, to: Int, tr
   further_is_no_better(narrowing, to, from, 0, -transfer)
 }
 
-// `is_narrowed_by` means what rule 4 means by narrower, so the claim that no exchange is left can't
-// hold just because it's too strict.
+// `is_narrowed_by` compares gaps as rule 4 of NOTES.md does, so the claim that no exchange is left,
+// which is rule 5, can't hold just because it's too strict.
 pub proof fn narrower_spread_is_noticed(
   narrowing: Narrowing,
   from: Int,
