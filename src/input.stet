@@ -2,8 +2,8 @@
 // program counts lots.
 import big
 import csv
-import unicode
 import ./block { Count, Fill, Order, Price }
+import ./names { is_total, key_of }
 import ./scale { Percent, Plus, Scale, Tier }
 
 data OrderRow { fund: Text, shares: Count }
@@ -41,12 +41,12 @@ pub fn parse_orders(text: Str, lot_size: Count) -> List<Order> {
     }
   }
 
-  var rows = rows_of(text), names = Set<Text>(), orders = List<Order>()
+  var rows = rows_of(text), keys_seen = Set<Text>(), orders = List<Order>()
   while rows.next() {
-    invariant every order in orders { names.has(key_of(order.fund)) }
+    invariant every order in orders { keys_seen.has(key_of(order.fund)) }
 
     row = rows.decode<OrderRow>(trimmed)
-    add_name(edit names, row.fund, "fund", rows.line)
+    add_name(edit keys_seen, row.fund, "fund", rows.line)
     orders.push(Order { fund: row.fund, lots: whole_lots(row.shares, lot_size, rows.line) })
   }
 
@@ -76,10 +76,10 @@ pub fn parse_fills(text: Str, lot_size: Count) -> List<Fill> {
     }
   }
 
-  var rows = rows_of(text), names = Set<Text>(), fills = List<Fill>()
+  var rows = rows_of(text), keys_seen = Set<Text>(), fills = List<Fill>()
   var first_row: FillRow? = none
   while rows.next() {
-    invariant every fill in fills { names.has(key_of(fill.id)) }
+    invariant every fill in fills { keys_seen.has(key_of(fill.id)) }
     invariant every csv.Reader.decode<FillRow>(_, _) returned row {
       first_row is some(first) and is_same_trade(row, first)
     }
@@ -89,7 +89,7 @@ pub fn parse_fills(text: Str, lot_size: Count) -> List<Fill> {
     }
 
     row = rows.decode<FillRow>(fill_options)
-    add_name(edit names, row.fill, "fill", rows.line)
+    add_name(edit keys_seen, row.fill, "fill", rows.line)
     lots = whole_lots(row.shares, lot_size, rows.line)
     fills.push(Fill { id: row.fill, lots, price: row.price })
     if first_row is some(first) {
@@ -155,14 +155,14 @@ fn is_rows_run_together(row: [Text]) -> Bool {
 }
 
 // A repeated name is most likely a row that was pasted twice, so it's refused and not merged.
-fn add_name(edit names: Set<Text>, name: Str, column: Str, line: Int) {
+fn add_name(edit keys_seen: Set<Text>, name: Str, column: Str, line: Int) {
   key = key_of(name)
   if key.is_empty() { fail BadRow { line, problem: "the {column} is blank" } }
   if is_total(key) {
     fail BadRow { line, problem: "{column} {name} looks like a row of totals" }
   }
 
-  if not names.add(key) {
+  if not keys_seen.add(key) {
     fail BadRow { line, problem: "{column} {name} is listed twice" }
   }
 }
@@ -174,30 +174,6 @@ fn check_same(value: Str, first: Str, column: Str, line: Int) {
   if value != first and key_of(value) != key_of(first) {
     fail BadRow { line, problem: "{column} differs from the first fill's" }
   }
-}
-
-// The names of totals, each as its key without spaces. README.md lists them too.
-const total_keys: List<Text> = [
-  "total", "totals", "subtotal", "grandtotal", "sum", "計", "合計", "小計", "総計", "総合計",
-  "集計",
-]
-
-// A file can't say for certain which row is a total, so this goes by the name alone.
-fn is_total(key: Str) -> Bool { total_keys.has(unicode.words(key).join("")) }
-
-// Two names are the same if their keys are. The order matters: a hidden character would keep NFKC
-// from joining ﾄ and ﾞ, and NFKC can make capitals and spaces, which name_key then deals with.
-fn key_of(name: Str) -> Text { unicode.name_key(unicode.nfkc(legible(name))) }
-
-// Leaves out the characters that are invisible, and those that the report shows as U+FFFD.
-fn legible(name: Str) -> Text {
-  var kept = ""
-  for c in name.chars {
-    is_hidden = unicode.is_default_ignorable(c) or c.is_unsafe_to_print() or c == '\u{fffd}'
-    if not is_hidden { kept.push_char(c) }
-  }
-
-  kept
 }
 
 fn whole_lots(shares: Count, lot_size: Count, line: Int) -> Count {

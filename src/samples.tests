@@ -1,4 +1,4 @@
-// Blocks for the tests of several modules.
+// Blocks and cells for the tests of several modules.
 import ./block { Block, Count, Fill, Order, Price }
 
 // The funds ordered these numbers of 100-share lots, and each fill is its lots and its price.
@@ -11,3 +11,6 @@ pub fn block_of(orders: [Count], fills: [(Count, Price)]) -> Block {
     panic("{problem.message}")
   }
 }
+
+// The cell as CSV, in quotes whether or not it needs them.
+pub fn quoted(cell: Str) -> Text { `"` + cell.replace(`"`, `""`) + `"` }
