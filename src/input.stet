@@ -5,6 +5,7 @@ import csv
 import ./block { Count, Fill, Order, Price }
 import ./names { is_total, key_of }
 import ./scale { Percent, Plus, Scale, Tier }
+import ./stray_quotes
 
 data OrderRow { fund: Text, shares: Count }
 data FillRow { fill: Text, shares: Count, price: Price, side: Text = "", code: Text = "" }
@@ -41,7 +42,7 @@ pub fn parse_orders(text: Str, lot_size: Count) -> List<Order> {
     }
   }
 
-  var rows = rows_of(text), keys_seen = Set<Text>(), orders = List<Order>()
+  var rows = check_quotes_and_open(text), keys_seen = Set<Text>(), orders = List<Order>()
   while rows.next() {
     invariant every order in orders { keys_seen.has(key_of(order.fund)) }
 
@@ -76,7 +77,7 @@ pub fn parse_fills(text: Str, lot_size: Count) -> List<Fill> {
     }
   }
 
-  var rows = rows_of(text), keys_seen = Set<Text>(), fills = List<Fill>()
+  var rows = check_quotes_and_open(text), keys_seen = Set<Text>(), fills = List<Fill>()
   var first_row: FillRow? = none
   while rows.next() {
     invariant every fill in fills { keys_seen.has(key_of(fill.id)) }
@@ -109,7 +110,7 @@ pub fn parse_scale(text: Str) -> Scale {
     every at in 1..result.size { result[at - 1].over.value() < result[at].over.value() }
   }
 
-  var rows = rows_of(text), tiers = List<Tier>()
+  var rows = check_quotes_and_open(text), tiers = List<Tier>()
   while rows.next() {
     TierRow { over, percent, plus } = rows.decode<TierRow>(trimmed)
     if tiers.is_empty() and not over.is_zero() {
@@ -126,32 +127,15 @@ pub fn parse_scale(text: Str) -> Scale {
   Scale.of(tiers) else fail EmptyScale {}
 }
 
-// Two stray quotes, such as ditto marks, make one cell of all that's between them. If that takes in
-// a row, it takes in the row's commas and a line break.
-fn rows_of(text: Str) -> csv.Reader {
-  // This reader sees the header as a row, and doesn't mind a row that the quotes have left short.
-  // If the CSV is malformed, the named reader reports that, after any mistake in an earlier row.
-  var rows = csv.reader(text, ',')
-  while rows.next() catch _ { false } {
-    if rows.row.any(cell => cell.has(',') and (cell.has('\n') or cell.has('\r'))) {
-      problem = "a cell holds a comma and a line break, so a stray quote may have hidden a row"
-      fail BadRow { line: rows.line, problem }
-    }
-
-    if is_rows_run_together(rows.row) {
-      problem = "two lines are read as one row, so a stray quote may have hidden a row"
-      fail BadRow { line: rows.line, problem }
-    }
+// Reads the whole text once, to refuse it if stray quotes may have hidden a row. Then it returns a
+// reader of the rows below the header.
+fn check_quotes_and_open(text: Str) -> csv.Reader {
+  if stray_quotes.first_suspect(text) is some(row) {
+    problem = "{row.sign.description}, so a stray quote may have hidden a row"
+    fail BadRow { line: row.line, problem }
   }
 
   csv.named_reader(text, ',')
-}
-
-// A ditto mark at a line's end, and one at the next line's start, give the line break a cell of its
-// own. Other marks can then hide the commas, but each line still has enough for a whole row.
-fn is_rows_run_together(row: [Text]) -> Bool {
-  row.any(cell => cell.is_blank() and cell.has('\n'))
-    and row.join(",").lines().count(line => line.count(",") >= row.size - 1) >= 2
 }
 
 // A repeated name is most likely a row that was pasted twice, so it's refused and not merged.

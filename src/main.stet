@@ -208,7 +208,7 @@ fn run(options: Options) {
 
   // No file gets past the checks for a cut and for a hidden row.
   claim never uses files except [read_csv]
-  claim never uses csv.named_reader except [input.rows_of]
+  claim never uses csv.named_reader except [input.check_quotes_and_open]
 
   block = read_block(options)
   fees = read_scale(options)
