@@ -70,10 +70,10 @@ pub fn parse_fills(text: Str, lot_size: Count) -> List<Fill> {
     }
   }
 
-  // Every row has the side and the code of the last, so they all have the same.
+  // Every two rows have the same side and the same code.
   claim if succeeds {
     every csv.Reader.decode<FillRow>(_, _) returned row {
-      last csv.Reader.decode<FillRow>(_, _) returned other and is_same_trade(row, other)
+      every csv.Reader.decode<FillRow>(_, _) returned other { is_same_trade(row, other) }
     }
   }
 
@@ -83,10 +83,6 @@ pub fn parse_fills(text: Str, lot_size: Count) -> List<Fill> {
     invariant every fill in fills { keys_seen.has(key_of(fill.id)) }
     invariant every csv.Reader.decode<FillRow>(_, _) returned row {
       first_row is some(first) and is_same_trade(row, first)
-    }
-
-    invariant if first_row is some(first) {
-      last csv.Reader.decode<FillRow>(_, _) returned other and is_same_trade(other, first)
     }
 
     row = rows.decode<FillRow>(fill_options)
