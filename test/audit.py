@@ -1,15 +1,16 @@
 #!/usr/bin/env python3
 """Runs the built program on large and awkward blocks, and audits each report from its text alone."""
 import math
-import os
 import random
-import subprocess
 from bisect import bisect_right
 from collections import Counter
 from decimal import Decimal
 from fractions import Fraction
 from functools import cache
 from itertools import combinations
+
+from helpers.program import Block, named_fills, named_orders, output
+from helpers.rounding import in_whole_yen
 
 
 def number(cell):
@@ -27,21 +28,8 @@ def shown(amount):
     return f"{yen:,}.{fraction:04}"
 
 
-def output(orders, fills, lot, *options):
-    with open("orders.csv", "w") as file:
-        file.write("fund,shares\n")
-        file.writelines(f"{fund},{shares}\n" for fund, shares in orders.items())
-    with open("fills.csv", "w") as file:
-        file.write("fill,shares,price\n")
-        file.writelines(f"{fill},{shares},{price}\n" for fill, (shares, price) in fills.items())
-
-    command = [os.environ["PROGRAM"], "orders.csv", "fills.csv", "--lot", str(lot), *options]
-    return subprocess.run(command, check=True, stdout=subprocess.PIPE, timeout=120).stdout.decode()
-
-
-def run(orders, fills, lot, *options):
-    """Returns the report's sections, each as rows of cells without its title."""
-    report = output(orders, fills, lot, *options)
+def sections(report):
+    """The report's sections, each as rows of cells without its title."""
     return [[line.split() for line in section.splitlines()[1:]] for section in report.split("\n\n")]
 
 
@@ -159,30 +147,17 @@ def shown_average(hand):
     return shown(average(hand)) if hand else "-"
 
 
-def in_whole_yen(figure, exact_parts):
-    """Shares out a figure of the block's bill, and checks rule 11 of NOTES.md on the way."""
-    parts = [math.floor(exact) for exact in exact_parts]
-    while sum(parts) < figure:
-        remainders = [exact - part for exact, part in zip(exact_parts, parts)]
-        parts[remainders.index(max(remainders))] += 1
-    assert sum(parts) == figure and all(abs(part - exact) < 1 for part, exact in zip(parts, exact_parts))
-    return parts
-
-
 def some_percent(rng):
     return Decimal(rng.choice([0, 1, 10**6, rng.randint(0, 10**4), rng.randint(0, 10**6)])).scaleb(-4)
 
 
-def audit_bills(orders, fills, lot, report, shares, costs):
+def audit_bills(block, report, shares, costs):
     """Bills the block on a scale whose tiers may begin right at its amount."""
     amount = math.floor(sum(costs))
     rng = random.Random(amount)
     overs = {0, *rng.sample([amount // 2, max(amount - 1, 0), amount, amount + 1, 10**20], rng.randint(0, 4))}
     tiers = [(over, some_percent(rng), rng.choice([0, 1, rng.randint(0, 9999), 10**9])) for over in sorted(overs)]
     tax_rate = rng.choice([None, some_percent(rng)])
-    with open("fees.csv", "w") as file:
-        file.write("over,percent,plus\n")
-        file.writelines(f"{over},{percent},{plus}\n" for over, percent, plus in tiers)
 
     _, percent, plus = max((tier for tier in tiers if tier[0] < amount), default=tiers[0])
     commission = amount * Fraction(percent) // 100 + plus
@@ -190,21 +165,22 @@ def audit_bills(orders, fills, lot, report, shares, costs):
     amounts = in_whole_yen(amount, costs)
     commissions = in_whole_yen(commission, [Fraction(commission * own, sum(shares)) for own in shares])
     taxes = in_whole_yen(tax, [Fraction(tax * own, commission) if own else 0 for own in commissions])
-    rows = [(fund, own, *bill, sum(bill)) for fund, own, *bill in zip(orders, shares, amounts, commissions, taxes)]
+    rows = [(fund, own, *bill, sum(bill)) for fund, own, *bill in zip(block.orders, shares, amounts, commissions, taxes)]
     total = ("Total", sum(shares), amount, commission, tax, amount + commission + tax)
 
-    options = ["--fees", "fees.csv"] + ([] if tax_rate is None else ["--tax", str(tax_rate)])
-    *same_report, bills = run(orders, fills, lot, *options)
+    options = [] if tax_rate is None else ["--tax", tax_rate]
+    *same_report, bills = sections(output(block, *options, scale=tiers))
     assert same_report == report
     assert bills[1:] == [[name, *(f"{int(figure):,}" for figure in figures)] for name, *figures in [*rows, total]]
-    assert output(orders, fills, lot, *options, "--csv", "bills") == "fund,shares,amount,commission,tax,to_pay\n" + "".join(
+    assert output(block, *options, "--csv", "bills", scale=tiers) == "fund,shares,amount,commission,tax,to_pay\n" + "".join(
         ",".join(map(str, row)) + "\n" for row in rows if row[1] > 0
     )
 
 
-def audit(orders, fills, lot):
+def audit(block):
     """Checks the rules in NOTES.md, and returns the funds' hands before and after."""
-    report = run(orders, fills, lot)
+    orders, fills, lot = block
+    report = sections(output(block))
     funds, spreads, allocations, reconciliation = report
 
     received, paid, used = Counter(), Counter(), Counter()
@@ -242,8 +218,8 @@ def audit(orders, fills, lot):
     assert spread(after) <= spread(before)
     assert (exchange := narrowing_exchange(after)) is None, exchange
 
-    audit_bills(orders, fills, lot, report, [received[fund] for fund in orders], [paid[fund] for fund in orders])
-    assert output(orders, fills, lot, "--csv", "trades") == "fund,price,shares\n" + "".join(
+    audit_bills(block, report, [received[fund] for fund in orders], [paid[fund] for fund in orders])
+    assert output(block, "--csv", "trades") == "fund,price,shares\n" + "".join(
         f"{fund},{Decimal(price).scaleb(-4)},{hand[price] * lot}\n" for fund, hand in hands.items() for price in sorted(hand)
     )
     return before, after
@@ -254,7 +230,7 @@ def orders_for(fills, fund_count, lot, rng):
     lots = sum(shares for shares, _ in fills.values()) // lot
     weights = [rng.lognormvariate(0, 2) for _ in range(fund_count)]
     scale = 1.1 * lots / sum(weights)
-    return {f"fund{at}": (int(weight * scale) + 1) * lot for at, weight in enumerate(weights)}
+    return named_orders((int(weight * scale) + 1) * lot for weight in weights)
 
 
 def audit_a_busy_day(rng):
@@ -263,7 +239,7 @@ def audit_a_busy_day(rng):
         price += Decimal("0.5") * rng.choice([-1, 0, 0, 1])
         fills[f"F{at}"] = (rng.randint(1, 20) * 100, price)
 
-    before, after = audit(orders_for(fills, 100, 100, rng), fills, 100)
+    before, after = audit(Block(orders_for(fills, 100, 100, rng), fills))
     assert spread(after) < spread(before) / 10
 
 
@@ -274,27 +250,27 @@ def audit_an_awkward_block(rng):
         f"F{at}": (rng.randint(1, 10 ** rng.randint(0, 7)) * lot, Decimal(rng.randint(1, 10**8)).scaleb(-4))
         for at in range(rng.randint(1, 12))
     }
-    audit(orders_for(fills, rng.randint(1, 8), lot, rng), fills, lot)
+    audit(Block(orders_for(fills, rng.randint(1, 8), lot, rng), fills, lot))
 
 
 def audit_a_block_with_ties(rng):
     """Few sizes and few prices, so that funds tie for a spare lot and for the ends of the spread."""
-    orders = {f"fund{at}": rng.choice([2, 4, 12]) * 100 for at in range(rng.randint(2, 30))}
+    orders = named_orders(rng.choice([2, 4, 12]) * 100 for _ in range(rng.randint(2, 30)))
     prices = sorted(Decimal(rng.choice([500, 501, 503, 510])) for _ in range(sum(orders.values()) // 100))
-    fills = {f"F{at}": (100, price) for at, price in enumerate(prices[rng.randrange(len(orders)) :])}
-    audit(orders, fills, 100)
-    assert run(orders, fills, 100) == run(orders, fills, 100)
+    block = Block(orders, named_fills((100, price) for price in prices[rng.randrange(len(orders)) :]))
+    audit(block)
+    assert output(block) == output(block)
 
 
 def audit_a_block_with_many_prices(rng):
     """Nearly every lot has a price of its own, so the last steps take exchanges of two lots."""
-    orders = {f"fund{at}": rng.randint(5, 40) * 100 for at in range(rng.randint(2, 12))}
+    orders = named_orders(rng.randint(5, 40) * 100 for _ in range(rng.randint(2, 12)))
     fills, left = {}, sum(orders.values())
     while left > 0:
         shares = min(left, rng.choice([100, 100, 200, 300]))
         fills[f"F{len(fills)}"] = (shares, Decimal(rng.randint(24_000_000, 26_000_000)).scaleb(-4))
         left -= shares
-    audit(orders, fills, 100)
+    audit(Block(orders, fills))
 
 
 def audit_the_costliest_block(rng):
@@ -306,7 +282,7 @@ def audit_the_costliest_block(rng):
         fills[f"F{at}"] = (shares, Decimal(price).scaleb(-4))
         left -= shares * price
     fills["last"] = (1, Decimal(left).scaleb(-4))
-    audit(orders_for(fills, rng.randint(2, 6), 1, rng), fills, 1)
+    audit(Block(orders_for(fills, rng.randint(2, 6), 1, rng), fills, lot=1))
 
 
 if __name__ == "__main__":

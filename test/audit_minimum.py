@@ -1,11 +1,10 @@
 #!/usr/bin/env python3
 """Bills blocks of many sizes with a minimum, and compares each with the rule in exact fractions."""
-import os
 import random
-import subprocess
 from fractions import Fraction
 
-from audit import in_whole_yen
+from helpers.program import Block, named_orders, output, run
+from helpers.rounding import in_whole_yen
 
 
 def exact_parts(commission, shares, minimum):
@@ -21,21 +20,10 @@ def exact_parts(commission, shares, minimum):
         raised |= below
 
 
-def bill(minimum):
-    options = ["--lot", "1", "--fees", "fees.csv", "--minimum", str(minimum), "--csv", "bills"]
-    command = [os.environ["PROGRAM"], "orders.csv", "fills.csv", *options]
-    return subprocess.run(command, capture_output=True, text=True, timeout=120)
-
-
-def audit(shares, percent, plus, rng):
+def audit_minimums(shares, percent, plus, rng):
     """The orders are filled in full, at the lowest price."""
-    with open("orders.csv", "w") as file:
-        file.write("fund,shares\n")
-        file.writelines(f"fund{at},{own}\n" for at, own in enumerate(shares))
-    with open("fills.csv", "w") as file:
-        file.write(f"fill,shares,price\nF,{sum(shares)},0.0001\n")
-    with open("fees.csv", "w") as file:
-        file.write(f"over,percent,plus\n0,{percent},{plus}\n")
+    block = Block(named_orders(shares), {"F": (sum(shares), "0.0001")}, lot=1)
+    scale = [(0, percent, plus)]
 
     amount = sum(shares) // 10_000
     commission = amount * percent // 100 + plus
@@ -46,17 +34,16 @@ def audit(shares, percent, plus, rng):
         commissions = in_whole_yen(commission, exact_parts(commission, shares, minimum))
         tax = commission // 10
         taxes = in_whole_yen(tax, [Fraction(tax * own, commission) if own else 0 for own in commissions])
-        result = bill(minimum)
-        assert result.returncode == 0, result.stderr
-        rows = [[int(cell) for cell in line.split(",")[1:]] for line in result.stdout.splitlines()[1:]]
+        table = output(block, "--minimum", minimum, "--csv", "bills", scale=scale)
+        rows = [[int(cell) for cell in line.split(",")[1:]] for line in table.splitlines()[1:]]
         assert rows == [[own, *figures, sum(figures)] for own, *figures in zip(shares, amounts, commissions, taxes)]
 
         # Nobody pays less than the minimum, or less than a fund with fewer shares.
         by_shares = [paid for _, paid in sorted(zip(shares, commissions))]
         assert by_shares[0] >= minimum and by_shares == sorted(by_shares)
 
-    refused = bill(highest + 1)
-    assert (refused.returncode, refused.stdout) == (2, "") and "--minimum" in refused.stderr
+    refused = run(block, "--minimum", highest + 1, "--csv", "bills", scale=scale)
+    assert (refused.returncode, refused.stdout) == (2, b"") and b"--minimum" in refused.stderr
 
 
 if __name__ == "__main__":
@@ -64,9 +51,9 @@ if __name__ == "__main__":
     for _ in range(30):
         sizes = [generator.randint(1, 10 ** generator.randint(0, 9)) for _ in range(generator.randint(1, 12))]
         funds = generator.choices(sizes, k=generator.randint(1, 20))
-        audit(funds, generator.choice([0, 1, 100]), generator.choice([0, 7, 36_323, 10**9]), generator)
+        audit_minimums(funds, generator.choice([0, 1, 100]), generator.choice([0, 7, 36_323, 10**9]), generator)
 
     # Many funds, and then the most shares on the dearest scale, where the minimum reaches a billion.
-    audit([int(generator.lognormvariate(5, 2)) + 1 for _ in range(1000)], 1, 10**7, generator)
+    audit_minimums([int(generator.lognormvariate(5, 2)) + 1 for _ in range(1000)], 1, 10**7, generator)
     doubling = [2**power for power in range(63)]
-    audit(generator.sample(doubling, len(doubling)), 100, 10**9, generator)
+    audit_minimums(generator.sample(doubling, len(doubling)), 100, 10**9, generator)
