@@ -133,7 +133,7 @@ The claims are in src/, beside the code. The lemmas behind them are mostly in sr
 - The proved rule for a minimum gives the same bills as raising the funds to it round by round, as "Bills and booking" describes.
 - A run with good files, good options and a right deal always goes on to print its report or table.
 - A failure in Python, even a crash, ends with exit code 4.
-- How the time grows with the number of funds, by test/speed.py, and that listing them by size isn't much slower than mixing them, by test/listings.py and test/graded.py.
+- How the time grows with the number of funds, by test/time_many_funds.py, and that listing them by size isn't much slower than mixing them, by test/time_listing_drawn_sizes.py and test/time_listing_even_steps.py.
 - Funds that are tied at an end of the spread move together, where that narrows it. test/spreads.py limits the total of the spreads of 400 blocks.
 
-test/audit.py runs the built program on about 190 blocks, of up to 100 funds and 20,000 fills, and up to the largest cost. For each one, it works out the quantities and the rotation for itself, checks every figure in the printed report, and looks for an exchange that would still narrow the spread. It also bills each block on a scale of its own, and checks the Bills section and both tables. test/minimum.py checks the table of bills with a minimum, on about 30 blocks of up to 1,000 funds, and up to the most shares and a minimum of a billion.
+test/audit.py runs the built program on about 190 blocks, of up to 100 funds and 20,000 fills, and up to the largest cost. For each one, it works out the quantities and the rotation for itself, checks every figure in the printed report, and looks for an exchange that would still narrow the spread. It also bills each block on a scale of its own, and checks the Bills section and both tables. test/audit_minimum.py checks the table of bills with a minimum, on about 30 blocks of up to 1,000 funds, and up to the most shares and a minimum of a billion.
