@@ -8,9 +8,14 @@ const example_fills: Str = embed "../example/fills.csv"
 const example_fees: Str = embed "../example/fees.csv"
 const example_report: Str = embed "../example/report.txt"
 
+const example_files: List<(Text, Text)> = [
+  ("orders", example_orders),
+  ("fills", example_fills),
+  ("fees", example_fees),
+]
+
 fn with_tool(scene: fn()) {
-  files = [("orders", example_orders), ("fills", example_fills), ("fees", example_fees)]
-  scenarios.run(main, autostart: false, files: files.map(x => (x.0, x.1.bytes)), scene)
+  scenarios.run(main, autostart: false, files: example_files.map(x => (x.0, x.1.bytes)), scene)
 }
 
 fn refusal(exit_code: u8, message: Str) -> CommandResult {
@@ -28,8 +33,6 @@ test "the lot size can be chosen" with scenarios {
     expect run_command("orders fills --lot 1").stdout.contains("Small Cap         400       300")
     expect run_command("orders fills --lot 1000")
       == refusal(1, "orders: line 3: 600 shares aren't a whole number of lots of 1000")
-    expect run_command("orders fills --lot 0")
-      == refusal(2, "--lot: must be 1 or more (see --help)")
   })
 }
 
@@ -47,35 +50,21 @@ test "a mistake in the input is named, and nothing is printed" with scenarios {
 
 test "a file that's missing, or is in Shift JIS, is refused" with scenarios {
   with_tool(() => {
-    expect run_command("orders x") == refusal(2, `"x": no such file or folder`)
+    for line in ["orders x", "orders fills --fees x", "orders fills --csv trades --fees x"] {
+      expect run_command(line) == refusal(2, `"x": no such file or folder`)
+    }
+
     write_file("sjis", concat(["fund,shares\n", [0x94, 0x4e], ",100\n"]))
     expect run_command("sjis fills") == refusal(2, `"sjis": it isn't UTF-8 text`)
   })
 }
 
-test "a reader that goes away is reported" with scenarios {
+test "a report or a table that can't be written exits with 3" with scenarios {
+  options = each("", " --fees fees --csv bills", " --fees fees --csv trades")
   with_tool(() => {
-    process = start_command("orders fills")
+    process = start_command("orders fills{options}")
     process.close_output()
     expect process.wait_for_exit(1m) == 3
-  })
-}
-
-test "a wrong deal from Python stops the run" {
-  block =
-    Block.new(100, input.parse_orders(example_orders, 100), input.parse_fills(example_fills, 100))
-  OldModule.deal.answer_next(Deal { quantities: [], lots: [] })
-  expect deal(block) fails Failure { fault: :old_module, .. }
-}
-
-test "if Python deals wrongly or fails, the exit code is 4, and nothing is printed" with scenarios {
-  with_tool(() => {
-    OldModule.deal.answer_next(Deal { quantities: [], lots: [] })
-    expect run_command("orders fills")
-      == refusal(4, "the old module's deal is wrong: it doesn't list each fund and each fill once")
-
-    OldModule.deal.answer_next(glue.LibraryError { message: "MemoryError" })
-    expect run_command("orders fills") == refusal(4, "the old module failed: MemoryError")
   })
 }
 
@@ -108,23 +97,33 @@ Mishap is OldModule {
   }
 }
 
-fn expect_old_module_to_be_blamed(mishap: Mishap) {
+fn run_despite(mishap: Mishap) -> CommandResult {
   if mishap is :crash { sim.allow_panics(1) }
+  var result = CommandResult {}
   with OldModule = mishap {
-    with_tool(() => {
-      result = run_command("orders fills")
-      expect result.exit_code == 4 and result.stdout == ""
-      expect result.stderr.contains("share-out: the old module")
-    })
+    with_tool(() => { result = run_command("orders fills") })
   }
+
+  result
 }
 
-test "if Python crashes, the exit code is 4, and nothing is printed" with scenarios {
-  expect_old_module_to_be_blamed(:crash)
+test "each kind of failure in Python is named, and nothing is printed" with scenarios {
+  (mishap, message) = each(
+    (
+      Mishap.wrong_deal(Deal { quantities: [], lots: [] }),
+      "the old module's deal is wrong: it doesn't list each fund and each fill once",
+    ),
+    (Mishap.exception("MemoryError"), "the old module failed: MemoryError"),
+    (Mishap.crash, "the old module gave no usable deal: the work panicked"),
+  )
+
+  expect run_despite(mishap) == refusal(4, message)
 }
 
 test "whatever goes wrong in Python, the exit code is 4" (mishap: Mishap) with scenarios {
-  expect_old_module_to_be_blamed(mishap)
+  result = run_despite(mishap)
+  expect result.exit_code == 4 and result.stdout == ""
+  expect result.stderr.contains("share-out: the old module")
 }
 
 test "a row of totals is refused, and nothing is printed" with scenarios {
@@ -286,25 +285,28 @@ test "a mistake in the scale is named, before anything is dealt" with scenarios 
   })
 }
 
-test "a scale that can't be read, or a wrong --tax or --csv, exits with 2" with scenarios {
+test "a wrong option exits with 2" with scenarios {
   (options, message) = each(
-    ("--fees x", `"x": no such file or folder`),
-    ("--csv bills", "--csv bills needs --fees (see --help)"),
-    ("--fees fees --csv report", "--csv has to be one of bills, trades (see --help)"),
-    ("--csv trades --fees x", `"x": no such file or folder`),
-    ("--csv trades --tax 8", "--tax needs --fees (see --help)"),
-    ("--tax 10", "--tax needs --fees (see --help)"),
-    ("--fees fees --tax 100.0001", "--tax: must be from 0 to 100 (see --help)"),
-    ("--fees fees --tax -1", "--tax: must be from 0 to 100 (see --help)"),
-    (
-      "--fees fees --tax 8.00001",
-      "--tax has to be a number with at most 4 decimal places (see --help)",
-    ),
-    ("--fees fees --tax 8%", "--tax has to be a number with at most 4 decimal places (see --help)"),
+    ("--lot 0", "--lot: must be 1 or more"),
+    ("--csv bills", "--csv bills needs --fees"),
+    ("--fees fees --csv report", "--csv has to be one of bills, trades"),
+    ("--csv trades --tax 8", "--tax needs --fees"),
+    ("--tax 10", "--tax needs --fees"),
+    ("--fees fees --tax 100.0001", "--tax: must be from 0 to 100"),
+    ("--fees fees --tax -1", "--tax: must be from 0 to 100"),
+    ("--fees fees --tax 8.00001", "--tax has to be a number with at most 4 decimal places"),
+    ("--fees fees --tax 8%", "--tax has to be a number with at most 4 decimal places"),
+    ("--minimum 2500", "--minimum needs --fees"),
+    ("--minimum 0", "--minimum needs --fees"),
+    ("--minimum 2500 --csv trades", "--minimum needs --fees"),
+    ("--fees fees --minimum -1", "--minimum: must be from 0 to a billion"),
+    ("--fees fees --minimum 1000000001", "--minimum: must be from 0 to a billion"),
+    ("--fees fees --minimum 2500.5", "--minimum has to be an integer"),
+    ("--fees fees --minimum 2,500", "--minimum has to be an integer"),
   )
 
   with_tool(() => {
-    expect run_command("orders fills {options}") == refusal(2, message)
+    expect run_command("orders fills {options}") == refusal(2, "{message} (see --help)")
   })
 }
 
@@ -351,15 +353,6 @@ test "the costliest block can be billed on the dearest scale" with scenarios {
       B,1,0,461169101842738,461169101842738,922338203685476
 
       """)
-  })
-}
-
-test "a table that can't be written exits with 3" with scenarios {
-  table = each("bills", "trades")
-  with_tool(() => {
-    process = start_command("orders fills --fees fees --csv {table}")
-    process.close_output()
-    expect process.wait_for_exit(1m) == 3
   })
 }
 
@@ -493,22 +486,6 @@ test "a minimum is refused just when the commission can't cover it" with scenari
   })
 }
 
-test "a wrong --minimum, or one without --fees, exits with 2" with scenarios {
-  (options, message) = each(
-    ("--minimum 2500", "--minimum needs --fees (see --help)"),
-    ("--minimum 0", "--minimum needs --fees (see --help)"),
-    ("--minimum 2500 --csv trades", "--minimum needs --fees (see --help)"),
-    ("--fees fees --minimum -1", "--minimum: must be from 0 to a billion (see --help)"),
-    ("--fees fees --minimum 1000000001", "--minimum: must be from 0 to a billion (see --help)"),
-    ("--fees fees --minimum 2500.5", "--minimum has to be an integer (see --help)"),
-    ("--fees fees --minimum 2,500", "--minimum has to be an integer (see --help)"),
-  )
-
-  with_tool(() => {
-    expect run_command("orders fills {options}") == refusal(2, message)
-  })
-}
-
 test "a sale or another stock's fill is refused, and nothing is printed" with scenarios {
   (fills, problem) = each(
     ("fill,side,code,shares,price\nF1,BUY,7203,500,2500\nF2,SELL,6758,500,13000\n", "line 3: side"),
@@ -563,7 +540,7 @@ test "a scale that's cut short is billed by, with a warning" with scenarios {
 }
 
 test "wherever a file is cut, it's only used without a warning at a line's end" with scenarios {
-  (file, whole) = each(("orders", example_orders), ("fills", example_fills), ("fees", example_fees))
+  (file, whole) = each(example_files)
   bytes = copy whole.replace("\n", each("\n", "\r\n")).bytes
   with_tool(() => {
     for size in 0..=bytes.size {
@@ -580,12 +557,11 @@ test "wherever a file is cut, it's only used without a warning at a line's end" 
 
 test "each file with no last line ending gets one warning, and the same output" with scenarios {
   table = each("", " --csv bills", " --csv trades")
-  files = [("orders", example_orders), ("fills", example_fills), ("fees", example_fees)]
-  are_cut = files.map(_ => each(false, true))
+  are_cut = example_files.map(_ => each(false, true))
   with_tool(() => {
     var expected = run_command("orders fills --fees fees{table}")
     expect expected.exit_code == 0 and expected.stderr == ""
-    for at, (file, whole) in files {
+    for at, (file, whole) in example_files {
       if not are_cut[at] { continue }
       write_file(file, whole.trim_suffix("\n"))
       expected.stderr += warning(file)
