@@ -4,22 +4,38 @@ import server/scenarios { CommandResult, run_command, start_command, write_file 
 import ./old_module { Deal, OldModule }
 
 const example_orders: Str = embed "../example/orders.csv"
-const example_fills: Str = embed "../example/fills.csv"
+pub const example_fills: Str = embed "../example/fills.csv"
 const example_fees: Str = embed "../example/fees.csv"
-const example_report: Str = embed "../example/report.txt"
+pub const example_report: Str = embed "../example/report.txt"
 
-const example_files: List<(Text, Text)> = [
+pub const example_files: List<(Text, Text)> = [
   ("orders", example_orders),
   ("fills", example_fills),
   ("fees", example_fees),
 ]
 
-fn with_tool(scene: fn()) {
+// Runs a scene on a machine that has the program and the example's files.
+pub fn with_tool(scene: fn()) {
   scenarios.run(main, autostart: false, files: example_files.map(x => (x.0, x.1.bytes)), scene)
 }
 
-fn refusal(exit_code: u8, message: Str) -> CommandResult {
+// Replaces the example's files with these rows, each under its usual header.
+pub fn write_inputs(orders: Str, fills: Str, tiers: Str) {
+  write_file("orders", "fund,shares\n{orders}")
+  write_file("fills", "fill,shares,price\n{fills}")
+  write_file("fees", "over,percent,plus\n{tiers}")
+}
+
+pub fn refusal(exit_code: u8, message: Str) -> CommandResult {
   CommandResult { exit_code, stderr: "share-out: {message}\n" }
+}
+
+pub fn bills_table(rows: Str) -> CommandResult {
+  CommandResult { stdout: "fund,shares,amount,commission,tax,to_pay\n{rows}" }
+}
+
+pub fn trades_table(rows: Str) -> CommandResult {
+  CommandResult { stdout: "fund,price,shares\n{rows}" }
 }
 
 test "the example is shared out" with scenarios {
@@ -36,50 +52,12 @@ test "the lot size can be chosen" with scenarios {
   })
 }
 
-test "a mistake in the input is named, and nothing is printed" with scenarios {
-  with_tool(() => {
-    write_file("free", "fill,shares,price\nF1,100,0\n")
-    expect run_command("orders free") == refusal(1, "free: price: must be more than 0, on line 2")
-    write_file("many", "fill,shares,price\nF1,2100,500\n")
-    expect run_command("orders many")
-      == refusal(1, "the fills add up to more shares than the funds ordered")
-    write_file("empty", "")
-    expect run_command("orders empty") == refusal(1, "there are no fills to share out")
-  })
-}
-
-test "a file that's missing, or is in Shift JIS, is refused" with scenarios {
-  with_tool(() => {
-    for line in ["orders x", "orders fills --fees x", "orders fills --csv trades --fees x"] {
-      expect run_command(line) == refusal(2, `"x": no such file or folder`)
-    }
-
-    write_file("sjis", concat(["fund,shares\n", [0x94, 0x4e], ",100\n"]))
-    expect run_command("sjis fills") == refusal(2, `"sjis": it isn't UTF-8 text`)
-  })
-}
-
 test "a report or a table that can't be written exits with 3" with scenarios {
   options = each("", " --fees fees --csv bills", " --fees fees --csv trades")
   with_tool(() => {
     process = start_command("orders fills{options}")
     process.close_output()
     expect process.wait_for_exit(1m) == 3
-  })
-}
-
-test "a damaged file is either shared out or refused" (position: u8, new_byte: u8) with scenarios {
-  var fills = copy example_fills.bytes
-  fills[Int(position) % fills.size] = new_byte
-  with_tool(() => {
-    write_file("damaged", fills)
-    result = run_command("orders damaged")
-    if result.exit_code == 0 {
-      expect result.stdout.contains("Reconciliation")
-      expect result.stderr == if fills.ends_with("\n") { "" } else { warning("damaged") }
-    } else {
-      expect result.exit_code == (if fills.utf8() is none { 2 } else { 1 }) and result.stdout == ""
-    }
   })
 }
 
@@ -126,84 +104,6 @@ test "whatever goes wrong in Python, the exit code is 4" (mishap: Mishap) with s
   expect result.stderr.contains("share-out: the old module")
 }
 
-test "a row of totals is refused, and nothing is printed" with scenarios {
-  with_tool(() => {
-    write_file("fills.csv", "fill,shares,price\nF1,200,500\nF2,200,506\n")
-    write_file("orders.csv", "fund,shares\nA,200\nB,200\n合計,400\n")
-    expect run_command("orders.csv fills.csv")
-      == refusal(1, "orders.csv: line 4: fund 合計 looks like a row of totals")
-
-    write_file("orders.csv", "fund,shares\nA,200\n小　計,200\nB,200\n")
-    expect run_command("orders.csv fills.csv")
-      == refusal(1, "orders.csv: line 3: fund 小　計 looks like a row of totals")
-
-    write_file("orders.csv", "fund,shares\nA,600\nB,400\n")
-    write_file("fills.csv", "fill,shares,price\nF1,200,500\nF2,200,506\nTotal,400,503\n")
-    expect run_command("orders.csv fills.csv")
-      == refusal(1, "fills.csv: line 4: fill Total looks like a row of totals")
-  })
-}
-
-test "names that only resemble a total or each other are printed as written" with scenarios {
-  with_tool(() => {
-    write_file("fills", "fill,shares,price\nF1,200,500\nF2,200,506\n")
-    write_file("orders", "fund,shares\nTotal Return,200\n会計年金,200\n")
-    expect run_command("orders fills") == CommandResult { stdout: report_like_totals }
-    write_file("orders", "fund,shares\nﾌｧﾝﾄﾞ,200\nファント,200\n")
-    expect run_command("orders fills") == CommandResult { stdout: report_with_voicing }
-  })
-}
-
-const report_like_totals = """
-  Funds
-  Fund          Ordered  Received     Cost  Average in rotation  Average now
-  Total Return      200       200  100,600             503.0000     503.0000
-  会計年金          200       200  100,600             503.0000     503.0000
-
-  Spread of average prices
-  In rotation  0.0000
-  Now          0.0000
-
-  Allocations
-  Fund          Fill  Shares  Price    Cost
-  Total Return  F1       100    500  50,000
-  Total Return  F2       100    506  50,600
-  会計年金      F1       100    500  50,000
-  会計年金      F2       100    506  50,600
-
-  Reconciliation
-  Fill   Price  Filled  Allocated  Cost filled  Cost allocated  Difference
-  F1       500     200        200      100,000         100,000           0
-  F2       506     200        200      101,200         101,200           0
-  Total            400        400      201,200         201,200           0
-
-  """
-
-const report_with_voicing = """
-  Funds
-  Fund      Ordered  Received     Cost  Average in rotation  Average now
-  ﾌｧﾝﾄﾞ         200       200  100,600             503.0000     503.0000
-  ファント      200       200  100,600             503.0000     503.0000
-
-  Spread of average prices
-  In rotation  0.0000
-  Now          0.0000
-
-  Allocations
-  Fund      Fill  Shares  Price    Cost
-  ﾌｧﾝﾄﾞ     F1       100    500  50,000
-  ﾌｧﾝﾄﾞ     F2       100    506  50,600
-  ファント  F1       100    500  50,000
-  ファント  F2       100    506  50,600
-
-  Reconciliation
-  Fill   Price  Filled  Allocated  Cost filled  Cost allocated  Difference
-  F1       500     200        200      100,000         100,000           0
-  F2       506     200        200      101,200         101,200           0
-  Total            400        400      201,200         201,200           0
-
-  """
-
 test "with a scale, the report ends with the bills" with scenarios {
   bills = """
     Bills
@@ -221,12 +121,6 @@ test "with a scale, the report ends with the bills" with scenarios {
     expect run_command("orders fills --fees fees --tax 0.0028").stdout
       .ends_with("Total          1,500  3,758,150      36,323    1  3,794,474\n")
   })
-}
-
-fn write_inputs(orders: Str, fills: Str, tiers: Str) {
-  write_file("orders", "fund,shares\n{orders}")
-  write_file("fills", "fill,shares,price\n{fills}")
-  write_file("fees", "over,percent,plus\n{tiers}")
 }
 
 test "the bills list a fund that receives nothing, with zeros" with scenarios {
@@ -263,28 +157,6 @@ test "the bills list a fund that receives nothing, with zeros" with scenarios {
   })
 }
 
-test "a mistake in the scale is named, before anything is dealt" with scenarios {
-  (tiers, message) = each(
-    ("", "the scale has no rows"),
-    ("1,1,0\n", "line 2: over must be 0 in the first row"),
-    (
-      "0,1.15,0\n5000000,0.7,12500\n1000000,0.9,2500\n",
-      "line 4: over must be higher than in the row before",
-    ),
-    ("0,101,0\n", "percent: must be from 0 to 100, on line 2"),
-    ("0,1,-1\n", "plus: must be from 0 to a billion, on line 2"),
-  )
-
-  with_tool(() => {
-    write_inputs("A,200\nB,200\n", "F1,200,500\nF2,200,506\n", tiers)
-    for table in ["", " --csv bills", " --csv trades"] {
-      expect run_command("orders fills --fees fees{table}") == refusal(1, "fees: {message}")
-    }
-
-    expect OldModule.deal never called
-  })
-}
-
 test "a wrong option exits with 2" with scenarios {
   (options, message) = each(
     ("--lot 0", "--lot: must be 1 or more"),
@@ -308,10 +180,6 @@ test "a wrong option exits with 2" with scenarios {
   with_tool(() => {
     expect run_command("orders fills {options}") == refusal(2, "{message} (see --help)")
   })
-}
-
-fn bills_table(rows: Str) -> CommandResult {
-  CommandResult { stdout: "fund,shares,amount,commission,tax,to_pay\n{rows}" }
 }
 
 test "the table of bills leaves out a fund that receives nothing" with scenarios {
@@ -354,10 +222,6 @@ test "the costliest block can be billed on the dearest scale" with scenarios {
 
       """)
   })
-}
-
-fn trades_table(rows: Str) -> CommandResult {
-  CommandResult { stdout: "fund,price,shares\n{rows}" }
 }
 
 test "the trades are listed by fund and then by price, with or without a scale" with scenarios {
@@ -486,114 +350,6 @@ test "a minimum is refused just when the commission can't cover it" with scenari
   })
 }
 
-test "a sale or another stock's fill is refused, and nothing is printed" with scenarios {
-  (fills, problem) = each(
-    ("fill,side,code,shares,price\nF1,BUY,7203,500,2500\nF2,SELL,6758,500,13000\n", "line 3: side"),
-    ("fill,side,code,shares,price\nF1,BUY,7203,200,500\nF2,SELL,7203,200,506\n", "line 3: side"),
-    (
-      "fill,code,shares,price\nF1,7203,200,2500\nF2,7203,200,2506\nF3,6758,200,13000\n",
-      "line 4: code",
-    ),
-  )
-
-  with_tool(() => {
-    write_file("fills.csv", fills)
-    for table in ["", " --csv trades"] {
-      expect run_command("orders fills.csv{table}")
-        == refusal(1, "fills.csv: {problem} differs from the first fill's")
-    }
-  })
-}
-
-test "a side or a code may be respelled, and the orders' are ignored" with scenarios {
-  with_tool(() => {
-    write_file("orders", "fund,code,side,shares\nA,101,BUY,200\nB,102,SELL,200\n")
-    write_file(
-      "fills",
-      "fill,side,code,shares,price\nF1,BUY,7203,200,500\nF2, buy,７２０３,200,506\n",
-    )
-    expect run_command("orders fills --csv trades")
-      == trades_table("A,500.0000,100\nA,506.0000,100\nB,500.0000,100\nB,506.0000,100\n")
-  })
-}
-
-fn warning(file: Str) -> Text {
-  "share-out: {file}: the last line has no line ending, so the file may be cut short\n"
-}
-
-test "fills that are cut short are shared out, with a warning" with scenarios {
-  with_tool(() => {
-    write_inputs("A,200\nB,200\n", "F1,200,500\nF2,200,50", "")
-    trades = trades_table("A,50.0000,100\nA,500.0000,100\nB,50.0000,100\nB,500.0000,100\n")
-    expect run_command("orders fills --csv trades")
-      == CommandResult { ..trades, stderr: warning("fills") }
-  })
-}
-
-test "a scale that's cut short is billed by, with a warning" with scenarios {
-  with_tool(() => {
-    write_inputs("A,200\nB,200\n", "F1,400,5000\n", "0,1.15,0\n1000000,0.9,25")
-    bills = bills_table("A,200,1000000,9013,901,1009914\nB,200,1000000,9012,901,1009913\n")
-    expect run_command("orders fills --fees fees --csv bills")
-      == CommandResult { ..bills, stderr: warning("fees") }
-  })
-}
-
-test "wherever a file is cut, it's only used without a warning at a line's end" with scenarios {
-  (file, whole) = each(example_files)
-  bytes = copy whole.replace("\n", each("\n", "\r\n")).bytes
-  with_tool(() => {
-    for size in 0..=bytes.size {
-      write_file(file, bytes[..size])
-      result = run_command("orders fills --fees fees")
-      if result.exit_code != 0 {
-        expect result.stdout == ""
-      } else {
-        expect result.stderr == if bytes[..size].ends_with("\n") { "" } else { warning(file) }
-      }
-    }
-  })
-}
-
-test "each file with no last line ending gets one warning, and the same output" with scenarios {
-  table = each("", " --csv bills", " --csv trades")
-  are_cut = example_files.map(_ => each(false, true))
-  with_tool(() => {
-    var expected = run_command("orders fills --fees fees{table}")
-    expect expected.exit_code == 0 and expected.stderr == ""
-    for at, (file, whole) in example_files {
-      if not are_cut[at] { continue }
-      write_file(file, whole.trim_suffix("\n"))
-      expected.stderr += warning(file)
-    }
-
-    expect run_command("orders fills --fees fees{table}") == expected
-  })
-}
-
-test "ditto marks that hide a row are refused, and nothing is printed" with scenarios {
-  (file, text, line) = each(
-    ("orders", "fund,shares,note\nA,1000,\"\nB,600,\"\nC,1000,\n", 2),
-    ("fills", "fill,venue,shares,price\nF1,TSE,200,500\nF2,\",200,503\nF3,\",200,506\n", 3),
-    ("fees", "over,percent,plus,note\n0,1.15,0,\"\n1000000,0.9,2500,\"\n", 2),
-  )
-
-  problem = "a cell holds a comma and a line break, so a stray quote may have hidden a row"
-  with_tool(() => {
-    write_file(file, text)
-    expect run_command("orders fills --fees fees") == refusal(1, "{file}: line {line}: {problem}")
-  })
-}
-
-test "a cell may hold a comma, or a line break" with scenarios {
-  with_tool(() => {
-    write_file("orders", "fund,shares,note\nA,200,\"by phone\nat 9:00\"\nB,200,\"new, from May\"\n")
-    write_file("fills", "fill,shares,price\nF1,200,500\nF2,200,506\n")
-    expect run_command("orders fills --csv trades")
-      == trades_table("A,500.0000,100\nA,506.0000,100\nB,500.0000,100\nB,506.0000,100\n")
-  })
-}
-
 test "funds that are tied at the worst average are moved off it together" with scenarios {
   report = """
     Funds
@@ -695,26 +451,5 @@ test "a spreadsheet's files are shared out, and a spare lot goes to the first fu
     write_file("fills", "price,fill,time,shares\r\n812.3,F1,09:00,40\r\n")
     expect run_command("orders fills --lot 10 --csv trades")
       == trades_table("C,812.3000,20\nA,812.3000,10\nB,812.3000,10\n")
-  })
-}
-
-test "an overfilled block or an odd lot is refused" with scenarios {
-  with_tool(() => {
-    write_inputs("A,200\nB,200\n", "F1,300,500\nF2,200,506\n", "")
-    expect run_command("orders fills")
-      == refusal(1, "the fills add up to more shares than the funds ordered")
-    write_inputs("A,200\nB,250\n", "F1,200,500\n", "")
-    expect run_command("orders fills")
-      == refusal(1, "orders: line 3: 250 shares aren't a whole number of lots of 100")
-  })
-}
-
-test "two lines that are read as one row are refused" with scenarios {
-  lines: List<Text> = ["a,b,fund,shares,c,d,e", `x,x,A,100,",","`, `",",B,200,x,x,"`]
-  problem = "two lines are read as one row, so a stray quote may have hidden a row"
-  with_tool(() => {
-    write_file("orders", lines.join("\n") + "\n")
-    write_file("fills", "fill,shares,price\nF1,100,500\n")
-    expect run_command("orders fills") == refusal(1, "orders: line 2: {problem}")
   })
 }
