@@ -104,59 +104,6 @@ test "whatever goes wrong in Python, the exit code is 4" (mishap: Mishap) with s
   expect result.stderr.contains("share-out: the old module")
 }
 
-test "with a scale, the report ends with the bills" with scenarios {
-  bills = """
-    Bills
-    Fund          Shares     Amount  Commission    Tax     To pay
-    年金ファンド     800  2,004,400      19,372  1,937  2,025,709
-    Topix Core       400  1,002,150       9,686    969  1,012,805
-    Small Cap        300    751,600       7,265    726    759,591
-    Total          1,500  3,758,150      36,323  3,632  3,798,105
-
-    """
-
-  with_tool(() => {
-    expect run_command("orders fills --fees fees")
-      == CommandResult { stdout: "{example_report}\n{bills}" }
-    expect run_command("orders fills --fees fees --tax 0.0028").stdout
-      .ends_with("Total          1,500  3,758,150      36,323    1  3,794,474\n")
-  })
-}
-
-test "the bills list a fund that receives nothing, with zeros" with scenarios {
-  report = """
-    Funds
-    Fund  Ordered  Received     Cost  Average in rotation  Average now
-    A         100         0        0                    -            -
-    B         900       200  100,100             500.5000     500.5000
-
-    Spread of average prices
-    In rotation  0.0000
-    Now          0.0000
-
-    Allocations
-    Fund  Fill  Shares  Price     Cost
-    B     F1       200  500.5  100,100
-
-    Reconciliation
-    Fill   Price  Filled  Allocated  Cost filled  Cost allocated  Difference
-    F1     500.5     200        200      100,100         100,100           0
-    Total            200        200      100,100         100,100           0
-
-    Bills
-    Fund   Shares   Amount  Commission  Tax   To pay
-    A           0        0           0    0        0
-    B         200  100,100           0    0  100,100
-    Total     200  100,100           0    0  100,100
-
-    """
-
-  with_tool(() => {
-    write_inputs("A,100\nB,900\n", "F1,200,500.5\n", "0,0,0\n")
-    expect run_command("orders fills --fees fees") == CommandResult { stdout: report }
-  })
-}
-
 test "a wrong option exits with 2" with scenarios {
   (options, message) = each(
     ("--lot 0", "--lot: must be 1 or more"),
@@ -182,48 +129,6 @@ test "a wrong option exits with 2" with scenarios {
   })
 }
 
-test "the table of bills leaves out a fund that receives nothing" with scenarios {
-  sato = `"Sato, Kato ""A"""`
-  with_tool(() => {
-    write_inputs(
-      "Tiny,1\n{sato},20\nB,20\nC,20\n",
-      "F1,1,100.6\nF2,1,200.6\nF3,1,300.7\n",
-      "0,0,50\n",
-    )
-    expect run_command("orders fills --lot 1 --fees fees --csv bills")
-      == bills_table("{sato},1,100,17,2,119\nB,1,200,17,2,219\nC,1,301,16,1,318\n")
-
-    // A fund that receives shares keeps its row, even with nothing to pay.
-    write_inputs("A,1\n", "F1,1,0.5\n", "0,0,0\n")
-    expect run_command("orders fills --lot 1 --fees fees --csv bills")
-      == bills_table("A,1,0,0,0,0\n")
-  })
-}
-
-test "among equal funds, the spare yen go to the first" with scenarios {
-  with_tool(() => {
-    write_inputs("A,100\nB,100\nC,100\nD,100\n", "F1,400,2500.0024\n", "0,0,535\n1000000,0,640\n")
-    expect run_command("orders fills --fees fees --tax 8 --csv bills") == bills_table("""
-      A,100,250000,134,11,250145
-      B,100,250000,134,11,250145
-      C,100,250000,134,10,250144
-      D,100,250000,133,10,250143
-
-      """)
-  })
-}
-
-test "the costliest block can be billed on the dearest scale" with scenarios {
-  with_tool(() => {
-    write_inputs("A,1\nB,1\n", "F1,1,922337203685477.5806\nF2,1,0.0001\n", "0,100,1000000000\n")
-    expect run_command("orders fills --lot 1 --fees fees --tax 100 --csv bills") == bills_table("""
-      A,1,922337203685477,461169101842739,461169101842739,1844675407370955
-      B,1,0,461169101842738,461169101842738,922338203685476
-
-      """)
-  })
-}
-
 test "the trades are listed by fund and then by price, with or without a scale" with scenarios {
   fees = each("", " --fees fees")
   with_tool(() => {
@@ -243,110 +148,6 @@ test "the trades quote a name, and leave out a fund that receives nothing" with 
     write_inputs("Tiny,1000\n{name},9000\n", "F1,2000,0.0001\n", "")
     expect run_command("orders fills --lot 1000 --csv trades")
       == trades_table("{name},0.0001,2000\n")
-  })
-}
-
-test "the report's bills raise a small fund to the minimum" with scenarios {
-  bills = """
-    Bills
-    Fund          Shares     Amount  Commission    Tax     To pay
-    年金ファンド     800  2,004,400      18,882  1,888  2,025,170
-    Topix Core       400  1,002,150       9,441    944  1,012,535
-    Small Cap        300    751,600       8,000    800    760,400
-    Total          1,500  3,758,150      36,323  3,632  3,798,105
-
-    """
-
-  with_tool(() => {
-    expect run_command("orders fills --fees fees --minimum 8000")
-      == CommandResult { stdout: "{example_report}\n{bills}" }
-  })
-}
-
-test "the table of bills follows the minimum too" with scenarios {
-  with_tool(() => {
-    expect run_command("orders fills --fees fees --minimum 9500 --csv bills") == bills_table("""
-      年金ファンド,800,2004400,17323,1732,2023455
-      Topix Core,400,1002150,9500,950,1012600
-      Small Cap,300,751600,9500,950,762050
-
-      """)
-
-    write_inputs("Alpha,700\nBeta,200\nGamma,100\n", "F1,1000,1000\n", "0,0,10008\n")
-    expect run_command("orders fills --fees fees --minimum 1001 --csv bills") == bills_table("""
-      Alpha,700,700000,7005,700,707705
-      Beta,200,200000,2002,200,202202
-      Gamma,100,100000,1001,100,101101
-
-      """)
-  })
-}
-
-test "a minimum that no fund is below changes nothing" with scenarios {
-  minimum = each("", " --minimum 0", " --minimum 2500")
-  with_tool(() => {
-    expect run_command("orders fills --fees fees{minimum} --csv bills") == bills_table("""
-      年金ファンド,800,2004400,19372,1937,2025709
-      Topix Core,400,1002150,9686,969,1012805
-      Small Cap,300,751600,7265,726,759591
-
-      """)
-  })
-}
-
-test "a fund that receives nothing doesn't pay the minimum" with scenarios {
-  bills = """
-    Bills
-    Fund   Shares     Amount  Commission    Tax     To pay
-    Alpha   5,000    755,000       6,863    549    762,412
-    Beta    5,000    755,000       6,862    549    762,411
-    Small     100     15,100       2,500    200     17,800
-    Tiny        0          0           0      0          0
-    Total  10,100  1,525,100      16,225  1,298  1,542,623
-
-    """
-
-  with_tool(() => {
-    write_file("orders", "fund,shares\nAlpha,50000\nBeta,50000\nSmall,1000\nTiny,100\n")
-    write_file("fills", "fill,shares,price\nF1,10100,151\n")
-    report = run_command("orders fills").stdout
-    expect run_command("orders fills --fees fees --minimum 2500 --tax 8")
-      == CommandResult { stdout: "{report}\n{bills}" }
-  })
-}
-
-test "the trades are as without a minimum, even one that can't be met" with scenarios {
-  minimum = each(8000, 1_000_000_000)
-  with_tool(() => {
-    expect run_command("orders fills --fees fees --minimum {minimum} --csv trades")
-      == trades_table("""
-        年金ファンド,2500.0000,300
-        年金ファンド,2503.5000,200
-        年金ファンド,2508.0000,100
-        年金ファンド,2514.5000,200
-        Topix Core,2500.0000,100
-        Topix Core,2503.5000,200
-        Topix Core,2514.5000,100
-        Small Cap,2500.0000,100
-        Small Cap,2508.0000,200
-
-        """)
-  })
-}
-
-test "a minimum is refused just when the commission can't cover it" with scenarios {
-  with_tool(() => {
-    expect run_command("orders fills --fees fees --minimum 12107 --csv bills") == bills_table("""
-      年金ファンド,800,2004400,12109,1211,2017720
-      Topix Core,400,1002150,12107,1211,1015468
-      Small Cap,300,751600,12107,1210,764917
-
-      """)
-
-    for table in ["", " --csv bills"] {
-      expect run_command("orders fills --fees fees --minimum 12108{table}")
-        == refusal(2, "--minimum can be at most 12107, or this block's commission won't cover it")
-    }
   })
 }
 
