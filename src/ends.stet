@@ -1,7 +1,8 @@
-// When several funds tie at an end of the spread, and each could only leave it by moving past the
-// other funds, no one exchange helps. The spread may still narrow if they all move.
+// When several funds tie for the best or the worst average, and each could only leave it by moving
+// past the other funds, no one exchange helps. The spread may still narrow if they all move.
 part of search
 
+// The best average or the worst. Every fund with that average is at that end, whatever its size.
 type End = best | worst
 
 // Moves the ends in for as long as that narrows the spread, and returns whether it did.
@@ -32,7 +33,8 @@ fn move_end(edit narrowing: Narrowing, hands: [Hand], end: End) -> Bool {
 
   var tied = List<Size>()
   for fund, portion in narrowing.after.portions {
-    if portion.quantity > 0 and end.is_reached_by(portion.purchase(), narrowing.spread_after) {
+    if portion.quantity > 0
+        and end.is_average_reached_by(portion.purchase(), narrowing.spread_after) {
       tied.push(fund)
     }
   }
@@ -48,7 +50,9 @@ fn move_end(edit narrowing: Narrowing, hands: [Hand], end: End) -> Bool {
   narrowing.try_outcome(trial)
 }
 
-fn End.is_reached_by(self, purchase: Purchase, spread: Spread) -> Bool {
+// The purchase's average is this end's, or is beyond it. That takes in all the tied funds, where
+// `Narrowing.defines_spread` only takes in those with one particular cost and number of lots.
+fn End.is_average_reached_by(self, purchase: Purchase, spread: Spread) -> Bool {
   match self {
     :best => not spread.best.is_cheaper_than(purchase)
     :worst => not purchase.is_cheaper_than(spread.worst)
@@ -73,6 +77,9 @@ fn least_way_off(
   for other, portion in trial.portions {
     if other == fund { continue }
     (from, to) = if end is :worst { (fund, other) } else { (other, fund) }
+
+    // This isn't meant to even out the two funds, but to move them as little as it can. The
+    // proposal is the exchange that's nearest to the ideal, so an ideal of 0 gets the smallest.
     swap = propose_one_lot(narrowing.after, hands, from, to, ideal: 0)?.first else continue
 
     // The hands are from before the trial, which may have used one of these lots.
@@ -86,7 +93,7 @@ fn least_way_off(
     if key >= least_key { continue }
 
     new_pair = transferred([giver.purchase(), taker.purchase()], 0, 1, transfer)
-    if not new_pair.any(purchase => end.is_reached_by(purchase, narrowing.spread_after)) {
+    if not new_pair.any(purchase => end.is_average_reached_by(purchase, narrowing.spread_after)) {
       (least, least_key) = (exchange, key)
     }
   }

@@ -253,8 +253,8 @@ fn Narrowing.improved_spread(self, from: Size, to: Size, transfer: Yen) -> Sprea
     evened_pair_stays_inside(pair, new_pair, @spread_after)
   }
 
-  // Most exchanges leave both ends of the spread alone, so they needn't look at the other funds.
-  if not @is_at_an_end(from) and not @is_at_an_end(to) {
+  // Most exchanges move no fund that defines the spread, so they needn't look at the other funds.
+  if not @defines_spread(from) and not @defines_spread(to) {
     proof ends_have_to_move(self, from, to, transfer.units)
     stays_inside = @spread_after.covers(new_pair[0]) and @spread_after.covers(new_pair[1])
     return if is_closer and stays_inside { @spread_after } else { none }
@@ -308,8 +308,12 @@ fn Narrowing.is_improvement(self, spread: Spread, is_closer: Bool) -> Bool {
   }
 }
 
-// An exchange can only narrow the spread if this is true of one of its funds.
-pub fn Narrowing.is_at_an_end(self, fund: Size) -> Bool {
+// The fund has the very cost and lots that the spread records as its best or its worst. An exchange
+// can only narrow the spread if this is true of one of its funds.
+//
+// It's false of a fund of another size that only has the same average, for which ends.stet has
+// `is_average_reached_by`. Swapping one test for the other can change which lots a fund gets.
+pub fn Narrowing.defines_spread(self, fund: Size) -> Bool {
   purchase = @after.portions[fund].purchase()
   purchase == @spread_after.best or purchase == @spread_after.worst
 }

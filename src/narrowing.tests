@@ -43,3 +43,9 @@ test "the outliers are the two best funds and the two worst, of those that have 
   costs: List<(Yen, Int)> = [(503, 1), (0, 0), (1000, 2), (509, 1), (1506, 3), (505, 1), (500, 1)]
   expect find_outliers(costs.map(((cost, lots)) => Purchase { cost, lots })) == [2, 6, 3, 5]
 }
+
+test "a fund of another size doesn't define the spread just by having the best average" {
+  // The averages are 500, 500, 500 and 510, and the second fund has two lots.
+  narrowing = dealt([1, 2, 1, 1], [500, 500, 500, 510, 500])
+  expect List.filled_by(4, fund => narrowing.defines_spread(fund)) == [true, false, true, true]
+}

@@ -4,6 +4,11 @@
 // would make their averages equal, and the spread can only grow with the distance from it on either
 // side. So of all the exchanges between two funds, only the nearest on each side is worth trying.
 //
+// A sweep tries every pair of funds. It takes them from the outside in, so that the dearest meet
+// the cheapest first. Sweeps exchange one lot until that no longer helps, and only then try two.
+// When neither helps, ends.stet tries moving the funds that are tied for the best or the worst
+// average together. If that narrows the spread, the sweeps start again, for the last time.
+//
 // The sweeps end because each exchange either narrows the spread, or keeps it and lowers the
 // variance of the averages, so no allocation comes up twice.
 part ends, proofs/search
@@ -156,7 +161,7 @@ fn improve_pair(
   claim if result { narrowing.is_further_than(old narrowing) } else { narrowing == old narrowing }
   claim result or is_settled(narrowing, a, b, kind)
 
-  if kind is :two_lots and not narrowing.is_at_an_end(a) and not narrowing.is_at_an_end(b) {
+  if kind is :two_lots and not narrowing.defines_spread(a) and not narrowing.defines_spread(b) {
     proof middle_pair_is_settled(narrowing, a, b, kind)
     return false
   }

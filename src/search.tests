@@ -39,6 +39,14 @@ test "funds that are tied at an end move together, where none could narrow the s
   expect widths(narrowed(block)) == "11.3333 to 6.0000"
 }
 
+test "a fund of any size reaches an end by having its average, or one beyond it" {
+  spread = Spread { best: Purchase { cost: 500, lots: 1 }, worst: Purchase { cost: 510, lots: 1 } }
+  costs: List<Yen> = [999, 1000, 1001, 1019, 1020, 1021]
+  end = each(End.all)
+  expect costs.filter(cost => end.is_average_reached_by(Purchase { cost, lots: 2 }, spread))
+    == if end is :best { costs[..2] } else { costs[4..] }
+}
+
 test "tied funds stay as they are if moving them all wouldn't narrow the spread" {
   narrowing = narrowed(block_of([1, 1, 9], [(1, 502), (1, 502), (5, 500), (4, 502)]))
   expect narrowing.after == narrowing.before

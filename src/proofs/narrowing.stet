@@ -1,10 +1,10 @@
 // How the spread depends on the cost that passes between two funds.
 part of narrowing
 
-// The spread stays at least as wide if the funds at its ends keep their costs.
+// The spread stays at least as wide if the funds that define it keep their costs.
 pub proof fn ends_have_to_move(narrowing: Narrowing, from: Int, to: Int, transfer: Int) {
   require narrowing.can_trade(from, to)
-  require transfer == 0 or not narrowing.is_at_an_end(from) and not narrowing.is_at_an_end(to)
+  require transfer == 0 or not narrowing.defines_spread(from) and not narrowing.defines_spread(to)
   claim not narrowing.is_narrowed_by(from, to, transfer)
 
   purchases = narrowing.after.purchases()

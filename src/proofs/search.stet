@@ -135,7 +135,7 @@ proof fn pair_costs_cover_rivals(
 
 proof fn middle_pair_is_settled(narrowing: Narrowing, from: Int, to: Int, kind: Kind) {
   require 0 <= from < narrowing.after.portions.size, 0 <= to < narrowing.after.portions.size
-  require not narrowing.is_at_an_end(from), not narrowing.is_at_an_end(to)
+  require not narrowing.defines_spread(from), not narrowing.defines_spread(to)
   claim is_settled(narrowing, from, to, kind)
 
   prove every rival: Exchange {
