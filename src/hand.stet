@@ -4,6 +4,7 @@ part proofs/hand
 
 import ./allocation { Lots, bill, can_give, can_give_two, part_of_bill }
 import ./block { Block, lot_cost }
+import ./lists { has_no_repeats, is_rising }
 
 pub type Hand {
   pub readonly costs: List<Int> = [],  // each cost that one of its lots has, from low to high
@@ -37,18 +38,6 @@ pub type Hand {
 
   // The pairs' costs are never out of date.
   claim if @known_pair_costs is some(totals) { are_pair_costs(totals, @block, @lots) }
-
-pub spec fn is_rising(costs: [Int]) -> Bool {
-  every j in 0..costs.size {
-    every i in 0..j { costs[i] < costs[j] }
-  }
-}
-
-pub spec fn has_no_repeats(fills: [Size]) -> Bool {
-  every j in 0..fills.size {
-    every i in 0..j { fills[i] != fills[j] }
-  }
-}
 
 pub spec fn has_pair_costing(block: Block, lots: [Lots], total: Int) -> Bool {
   any first in 0..lots.size {

@@ -15,7 +15,8 @@ part ends, proofs/search
 
 import ./allocation { Allocation, Lots, Portion, Swap, two_funds_fit }
 import ./block { Count, lot_cost }
-import ./hand { Hand, are_pair_costs, has_no_repeats, is_rising }
+import ./hand { Hand, are_pair_costs }
+import ./lists { has_no_repeats, is_rising }
 import ./narrowing {
   Exchange, Narrowing, direction_is_ignored, ends_have_to_move, exchange_fits, further_is_no_better,
   has_same_quantities, wrong_way_is_no_better,
