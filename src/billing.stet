@@ -10,6 +10,9 @@ import ./scale { Percent, Scale, commission_on, is_commission, is_percentage, pe
 // The least commission for a fund that receives shares, in whole yen before tax.
 pub type Minimum = Int where 0 <= it <= 1_000_000_000, "must be from 0 to a billion"
 
+// How a block is to be billed.
+pub data Terms { scale: Scale, tax_rate: Percent, minimum: Minimum }
+
 // Its figures are in whole yen.
 pub data Bill { shares: Int, amount: Int, commission: Int, tax: Int }
 
@@ -44,20 +47,15 @@ pub fn highest_minimum(allocation: Allocation, scale: Scale) -> Int {
   commission / allocation.portions.count(portion => portion.quantity > 0)
 }
 
-pub fn Bills.new(
-  allocation: Allocation,
-  scale: Scale,
-  tax_rate: Percent,
-  minimum: Minimum,
-) -> Bills {
-  proved require can_cover(allocation, scale, minimum)
+pub fn Bills.new(allocation: Allocation, terms: Terms) -> Bills {
+  proved require can_cover(allocation, terms.scale, terms.minimum)
   claim never panics
   claim result.funds.size == allocation.portions.size
 
   // The block is billed as one trade.
   claim result.block.amount == total_cost(allocation.block) / 10_000
-  claim is_commission(result.block.commission, result.block.amount, scale)
-  claim is_percentage(result.block.tax, result.block.commission, tax_rate)
+  claim is_commission(result.block.commission, result.block.amount, terms.scale)
+  claim is_percentage(result.block.tax, result.block.commission, terms.tax_rate)
 
   // The funds' bills add up to the block's.
   claim result.funds.sum(bill => bill.shares) == result.block.shares
@@ -80,10 +78,10 @@ pub fn Bills.new(
     result.funds.map(bill => bill.commission),
     result.block.commission,
     result.funds.map(bill => bill.shares),
-    minimum,
+    terms.minimum,
   )
 
-  claim minimum > 0
+  claim terms.minimum > 0
     or are_in_proportion(
       result.funds.map(bill => bill.commission),
       result.block.commission,
@@ -98,9 +96,9 @@ pub fn Bills.new(
 
   // No fund that receives shares is billed less than the minimum. One that's billed more is less
   // than a yen above its exact part without a minimum.
-  claim every bill in result.funds { bill.shares == 0 or bill.commission >= minimum }
+  claim every bill in result.funds { bill.shares == 0 or bill.commission >= terms.minimum }
   claim every bill in result.funds {
-    bill.commission <= minimum
+    bill.commission <= terms.minimum
       or (bill.commission - 1) * result.block.shares < result.block.commission * bill.shares
   }
 
@@ -119,6 +117,7 @@ pub fn Bills.new(
 
   proof shares_fit(allocation)
   Allocation { block, portions } = allocation
+  Terms { scale, tax_rate, minimum } = terms
   amount = block_amount(allocation)
   commission = commission_on(amount, scale)
   tax = percentage_of(commission, tax_rate)

@@ -3,12 +3,8 @@ import ./input
 import ./samples { block_of }
 
 fn bills_of(block: Block, tiers: Str, tax_rate: Percent, minimum: Minimum = 0) -> Bills {
-  Bills.new(
-    Allocation.by_rotation(block),
-    input.parse_scale("over,percent,plus\n{tiers}"),
-    tax_rate,
-    minimum,
-  )
+  scale = input.parse_scale("over,percent,plus\n{tiers}")
+  Bills.new(Allocation.by_rotation(block), Terms { scale, tax_rate, minimum })
 }
 
 test "the amount is rounded down before it chooses a tier" {

@@ -9,14 +9,14 @@ import io
 import system
 import tasks
 import ./allocation { Allocation, WrongDeal }
-import ./billing { Bills, Minimum, can_cover, highest_minimum }
+import ./billing { Bills, Minimum, Terms, can_cover, highest_minimum }
 import ./block { Block, Count }
 import ./booking
 import ./input
 import ./narrowing { Narrowing }
 import ./old_module { OldModule }
 import ./report
-import ./scale { Percent, Scale }
+import ./scale { Percent }
 import ./search
 
 const default_tax: Percent = 10
@@ -45,6 +45,16 @@ Options is cli.Cli {
   tax as "--tax PERCENT",
   minimum as "--minimum YEN",
   csv as "--csv TABLE"
+}
+
+// What a run is to print. It bills the funds just when this has terms to bill them on.
+type Printout = report(Terms?) | bills_table(Terms) | trades_table
+
+fn Printout.terms(self) -> read Terms? {
+  match self {
+    :report(some(terms)) | :bills_table(terms) => terms
+    :report(none) | :trades_table => none
+  }
 }
 
 table Fault   | exit_code: u8 {
@@ -93,8 +103,39 @@ fn read_block(options: Options) -> Block {
   }
 }
 
-fn read_scale(options: Options) -> Scale? {
-  read_csv(try options.fees, text => input.parse_scale(text))
+// Reads the scale, if there is one, and settles what the other options leave to their defaults.
+fn read_printout(options: Options) -> Printout {
+  // It's what was asked for, and the report has bills just when there are fees.
+  claim if succeeds {
+    match result {
+      :report(terms) => options.csv is none and (terms is none) == (options.fees is none)
+      :bills_table(_) => options.csv == :bills
+      :trades_table => options.csv == :trades
+    }
+  }
+
+  // The terms are the ones that were given.
+  claim if succeeds and result is :report(some(terms)) | :bills_table(terms) {
+    terms.tax_rate == (options.tax else 10)
+      and terms.minimum == (options.minimum else 0)
+      and any input.parse_scale(_) returned scale { scale == terms.scale }
+  }
+
+  // Options refuses --csv bills without --fees.
+  fees = options.fees else return if options.csv == :trades { :trades_table } else { :report(none) }
+
+  // The trades have no bills, but a wrong scale is refused all the same.
+  terms = Terms {
+    scale: read_csv(fees, text => input.parse_scale(text)),
+    tax_rate: options.tax else default_tax,
+    minimum: options.minimum else 0,
+  }
+
+  match options.csv {
+    none => :report(terms)
+    some(:bills) => :bills_table(terms)
+    some(:trades) => :trades_table
+  }
 }
 
 fn deal(block: Block) -> Allocation {
@@ -114,69 +155,66 @@ fn deal(block: Block) -> Allocation {
   }
 }
 
-// The trades have no bills, so any minimum will do for them.
-spec fn can_meet_minimum(options: Options, allocation: Allocation, fees: Scale?) -> Bool {
-  scale = fees else return true
-  options.csv == :trades or can_cover(allocation, scale, options.minimum else 0)
+// A run that bills nobody has no minimum to meet.
+spec fn can_meet_minimum(printout: Printout, allocation: Allocation) -> Bool {
+  if printout is :report(some(terms)) | :bills_table(terms) {
+    can_cover(allocation, terms.scale, terms.minimum)
+  }
 }
 
 // The search keeps the quantities and the total cost, so this needn't wait for it.
-fn check_minimum(options: Options, dealt: Allocation, fees: Scale?) {
-  claim succeeds == can_meet_minimum(options, dealt, fees)
-  claim if (options.minimum else 0) == 0 { succeeds }
+fn check_minimum(printout: Printout, dealt: Allocation) {
+  claim succeeds == can_meet_minimum(printout, dealt)
+  claim if fails { printout.terms() is some(terms) and terms.minimum > 0 }
 
-  if options.csv == :trades { return }
-  scale = fees else return
-  highest = highest_minimum(dealt, scale)
-  if (options.minimum else 0) > highest {
+  terms = printout.terms() else return
+  highest = highest_minimum(dealt, terms.scale)
+  if terms.minimum > highest {
     message = "--minimum can be at most {highest}, or this block's commission won't cover it"
     fail Failure { fault: :bad_minimum, message }
   }
 }
 
-fn output(options: Options, narrowing: Narrowing, fees: Scale?) -> Text {
-  proved require can_meet_minimum(options, narrowing.after, fees)
+fn output(printout: Printout, narrowing: Narrowing) -> Text {
+  proved require can_meet_minimum(printout, narrowing.after)
 
   // The report and the tables are of the same allocation, and so are the bills in them.
-  claim before Bills.new(billed, scale, tax_rate, minimum) {
-    billed == narrowing.after
-      and fees == scale
-      and tax_rate == (options.tax else 10)
-      and minimum == (options.minimum else 0)
+  claim before Bills.new(billed, terms) {
+    billed == narrowing.after and (printout == :report(terms) or printout == :bills_table(terms))
   }
 
   claim before report.text(reported, bills) {
     reported == narrowing
-      and if fees is none {
+      and if printout is :report(none) {
         bills is none
       } else {
-        last Bills.new(_, _, _, _) returned made and bills == made
+        last Bills.new(_, _) returned made and bills == made
       }
   }
 
   claim before booking.bills_table(block, bills) {
-    block == narrowing.after.block and last Bills.new(_, _, _, _) returned made and bills == made
+    block == narrowing.after.block and last Bills.new(_, _) returned made and bills == made
   }
 
   claim before booking.trades_table(booked) { booked == narrowing.after }
 
   // The result is the one that was asked for.
-  claim if options.csv is none { last report.text(_, _) returned text and text == result }
-  claim if options.csv == :bills {
+  claim if printout is :report(_) { last report.text(_, _) returned text and text == result }
+  claim if printout is :bills_table(_) {
     last booking.bills_table(_, _) returned text and text == result
   }
 
-  claim if options.csv == :trades {
+  claim if printout is :trades_table {
     last booking.trades_table(_) returned text and text == result
   }
 
   allocation = narrowing.after
-  if options.csv == :trades { return booking.trades_table(allocation) }
-
-  tax_rate = options.tax else default_tax
-  bills = fees.map(scale => Bills.new(allocation, scale, tax_rate, options.minimum else 0))
-  if options.csv is none { return report.text(narrowing, bills) }
-  booking.bills_table(allocation.block, bills else panic("--fees was given"))
+  match printout {
+    :report(none) => report.text(narrowing)
+    :report(some(terms)) => report.text(narrowing, Bills.new(allocation, terms))
+    :bills_table(terms) => booking.bills_table(allocation.block, Bills.new(allocation, terms))
+    :trades_table => booking.trades_table(allocation)
+  }
 }
 
 fn run(options: Options) {
@@ -188,19 +226,19 @@ fn run(options: Options) {
 
   claim before search.narrow(start) { last deal(_) returned dealt and dealt == start }
 
-  claim before check_minimum(given, checked, fees) {
-    given == options
+  claim before read_printout(given) { given == options }
+
+  claim before check_minimum(printout, checked) {
+    (last read_printout(_) returned asked and asked == printout)
       and (last deal(_) returned dealt and dealt == checked)
-      and (last read_scale(_) returned scale and scale == fees)
   }
 
-  claim before output(given, narrowing, fees) {
-    given == options
+  claim before output(printout, narrowing) {
+    (last read_printout(_) returned asked and asked == printout)
       and (last search.narrow(_) returned found and found == narrowing)
-      and (last read_scale(_) returned scale and scale == fees)
   }
 
-  claim before io.write_stdout(bytes) { last output(_, _, _) returned text and text.bytes == bytes }
+  claim before io.write_stdout(bytes) { last output(_, _) returned text and text.bytes == bytes }
 
   claim OldModule.deal.calls.size <= 1 and io.write_stdout.calls.size <= 1
   claim if succeeds { io.write_stdout returned _ }
@@ -211,12 +249,12 @@ fn run(options: Options) {
   claim never uses csv.named_reader except [input.check_quotes_and_open]
 
   block = read_block(options)
-  fees = read_scale(options)
+  printout = read_printout(options)
   dealt = deal(block)
-  check_minimum(options, dealt, fees)
+  check_minimum(printout, dealt)
   narrowing = search.narrow(dealt)
-  io.write_stdout(output(options, narrowing, fees)) catch e {
-    what = if options.csv is none { "report" } else { "table" }
+  io.write_stdout(output(printout, narrowing)) catch e {
+    what = if printout is :report(_) { "report" } else { "table" }
     fail Failure { fault: :output_lost, message: "the {what} is incomplete: {e}" }
   }
 }
