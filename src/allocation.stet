@@ -23,7 +23,7 @@ pub type Allocation { pub readonly block: Block, pub readonly portions: List<Por
   claim every at, fill in @block.fills { handed_out(@portions, at) == fill.lots }
 
   // Each fund pays for just the lots that it gets, and together they pay what the fills cost.
-  claim every portion in @portions { portion.cost.units == bill(@block, portion.lots) }
+  claim every portion in @portions { portion.cost.units == exact_cost(@block, portion.lots) }
   claim @portions.sum(portion => portion.cost.units) == total_cost(@block)
 
 // A fund with these lots can give up `times` lots of this fill.
@@ -43,7 +43,8 @@ spec fn handed_out(portions: [Portion], fill: Int) -> Int {
   portions.sum(portion => lots_from(portion, fill))
 }
 
-pub spec fn bill(block: Block, lots: [Lots]) -> Int {
+// What a fund's lots cost, in a Yen's units. `lots` says how many it has from each fill.
+pub spec fn exact_cost(block: Block, lots: [Lots]) -> Int {
   range_list(0, lots.size).sum(fill => lots[fill] * lot_cost(block, fill))
 }
 
@@ -140,7 +141,7 @@ fn cost_of_lots(block: Block, lots: [Lots]) -> Yen {
   proved require lots.size == block.fills.size
   proved require every fill, count in lots { count <= block.fills[fill].lots }
   claim never panics
-  claim result.units == bill(block, lots)
+  claim result.units == exact_cost(block, lots)
 
   var cost = Yen(0)
   for fill, count in lots {
@@ -204,8 +205,8 @@ pub fn Allocation.swap(edit self, from: Size, to: Size, swap: Swap, times: Lots)
 
   proof {
     two_funds_fit(self, from, to)
-    part_of_bill(@block, @portions[from].lots, swap.given, swap.given, times)
-    part_of_bill(@block, @portions[to].lots, swap.taken, swap.taken, times)
+    part_of_cost(@block, @portions[from].lots, swap.given, swap.given, times)
+    part_of_cost(@block, @portions[to].lots, swap.taken, swap.taken, times)
   }
 
   @portions[from].trade(@block, swap.given, swap.taken, times)
@@ -221,24 +222,24 @@ fn Portion.trade(edit self, block: Block, given: Size, taken: Size, lots: Lots) 
   claim @quantity == old @quantity and @lots.size == old @lots.size
   claim @lots.sum() == old @lots.sum()
   claim @cost.units == old @cost.units + lots * (lot_cost(block, taken) - lot_cost(block, given))
-  claim bill(block, @lots) - @cost.units == old (bill(block, @lots) - @cost.units)
+  claim exact_cost(block, @lots) - @cost.units == old (exact_cost(block, @lots) - @cost.units)
   claim is_traded(@lots, old @lots, given, taken, lots)
 
   spec start = @lots
   @lots[given] -= lots
   @cost -= block.cost_of(given, lots)
-  proof bill_follows_one_fill(block, start, @lots, given)
+  proof cost_follows_one_fill(block, start, @lots, given)
 
   spec halfway = @lots
   @lots[taken] += lots
   @cost += block.cost_of(taken, lots)
-  proof bill_follows_one_fill(block, halfway, @lots, taken)
+  proof cost_follows_one_fill(block, halfway, @lots, taken)
 }
 
 // The same costs are added up by fund and by fill.
 proof fn costs_add_up(block: Block, portions: [Portion]) {
   require every portion in portions { portion.lots.size == block.fills.size }
-  require every portion in portions { portion.cost.units == bill(block, portion.lots) }
+  require every portion in portions { portion.cost.units == exact_cost(block, portion.lots) }
   require every at, fill in block.fills { handed_out(portions, at) == fill.lots }
   claim portions.sum(portion => portion.cost.units) == total_cost(block)
 

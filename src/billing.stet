@@ -13,7 +13,7 @@ pub type Minimum = Int where 0 <= it <= 1_000_000_000, "must be from 0 to a bill
 // How a block is to be billed.
 pub data Terms { scale: Scale, tax_rate: Percent, minimum: Minimum }
 
-// Its figures are in whole yen.
+// What a fund or the block is charged. Its figures are in whole yen.
 pub data Bill { shares: Int, amount: Int, commission: Int, tax: Int }
 
 pub fn Bill.to_pay(self) -> Int { @amount + @commission + @tax }

@@ -2,7 +2,7 @@
 // only has to try each price once. Costs are in a Yen's units.
 part proofs/hand
 
-import ./allocation { Lots, bill, can_give, can_give_two, part_of_bill }
+import ./allocation { Lots, exact_cost, can_give, can_give_two, part_of_cost }
 import ./block { Block, lot_cost }
 import ./lists { has_no_repeats, is_rising }
 
@@ -112,7 +112,7 @@ pub fn Hand.fill_costing(self, cost: Int) -> Size {
 // Works out `pair_costs`. There can be a great many, so that's only done when they're needed, and
 // they're then kept until the lots change.
 pub fn Hand.index_pairs(edit self, lots: [Lots]) {
-  proved require lots == @lots and bill(@block, lots) <= Int.max_value()
+  proved require lots == @lots and exact_cost(@block, lots) <= Int.max_value()
   claim never panics
   claim @block == old @block and @lots == old @lots and @has_pairs()
 

@@ -3,7 +3,7 @@
 part proofs/narrowing, proofs/progress
 
 import ./allocation {
-  Allocation, Portion, Swap, can_give, can_give_two, part_of_bill, some_fund_has_lots,
+  Allocation, Portion, Swap, can_give, can_give_two, part_of_cost, some_fund_has_lots,
   two_funds_fit,
 }
 import ./block { Block, Count, Yen, lot_cost }

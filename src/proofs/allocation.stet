@@ -1,4 +1,4 @@
-// Facts about a fund's bill, and why any part of a block can be counted if the whole can.
+// Facts about a fund's cost, and why any part of a block can be counted if the whole can.
 part of allocation
 
 proof fn two_items_fit(items: [Int], a: Int, b: Int) {
@@ -8,15 +8,15 @@ proof fn two_items_fit(items: [Int], a: Int, b: Int) {
 }
 
 // The lots that a fund can give up cost no more than all of its lots do.
-pub proof fn part_of_bill(block: Block, lots: [Lots], first: Int, second: Int, times: Int) {
+pub proof fn part_of_cost(block: Block, lots: [Lots], first: Int, second: Int, times: Int) {
   require lots.size == block.fills.size, times >= 0, can_give(lots, first, times)
-  claim 0 <= times * lot_cost(block, first) <= bill(block, lots)
+  claim 0 <= times * lot_cost(block, first) <= exact_cost(block, lots)
   claim if can_give_two(lots, first, second, times) {
-    times * lot_cost(block, first) + times * lot_cost(block, second) <= bill(block, lots)
+    times * lot_cost(block, first) + times * lot_cost(block, second) <= exact_cost(block, lots)
   }
 
   costs = range_list(0, lots.size).map(fill => lots[fill] * lot_cost(block, fill))
-  prove costs.sum() == bill(block, lots)
+  prove costs.sum() == exact_cost(block, lots)
   two_items_fit(costs, first, first)
   if can_give_two(lots, first, second, times) {
     two_items_fit(costs, first, second)
@@ -34,7 +34,7 @@ pub proof fn two_funds_fit(allocation: Allocation, a: Int, b: Int) {
   claim allocation.portions[a].cost.units + allocation.portions[b].cost.units <= Int.max_value()
   claim allocation.portions[a].quantity + allocation.portions[b].quantity <= Int.max_value()
 
-  prove every portion in allocation.portions { bill(allocation.block, portion.lots) >= 0 }
+  prove every portion in allocation.portions { exact_cost(allocation.block, portion.lots) >= 0 }
 
   two_items_fit(allocation.portions.map(portion => portion.cost.units), a, b)
   two_items_fit(allocation.block.orders.map(order => Int(order.lots)), a, b)
@@ -46,11 +46,11 @@ pub proof fn some_fund_has_lots(allocation: Allocation) {
   prove handed_out(allocation.portions, 0) > 0
 }
 
-proof fn bill_follows_one_fill(block: Block, lots: [Lots], new_lots: [Lots], fill: Int) {
+proof fn cost_follows_one_fill(block: Block, lots: [Lots], new_lots: [Lots], fill: Int) {
   require 0 <= fill < lots.size, new_lots.size == lots.size
   require every other in 0..lots.size { other == fill or new_lots[other] == lots[other] }
-  claim bill(block, new_lots)
-    == bill(block, lots) + (new_lots[fill] - lots[fill]) * lot_cost(block, fill)
+  claim exact_cost(block, new_lots)
+    == exact_cost(block, lots) + (new_lots[fill] - lots[fill]) * lot_cost(block, fill)
 }
 
 // Every share costs at least one unit, so the shares can be counted if their cost can.
@@ -69,18 +69,19 @@ pub proof fn shares_fit(allocation: Allocation) {
     0 <= portion.quantity * lot_size <= portion.cost.units
       and (portion.quantity > 0 or portion.cost.units == 0)
   } by {
-    shares_within_bill(allocation.block, portion.lots)
+    shares_within_cost(allocation.block, portion.lots)
   }
 }
 
-proof fn shares_within_bill(block: Block, lots: [Lots]) {
+proof fn shares_within_cost(block: Block, lots: [Lots]) {
   require lots.size <= block.fills.size
-  claim 0 <= lots.sum() * block.lot_size <= bill(block, lots)
-  claim lots.sum() > 0 or bill(block, lots) == 0
+  claim 0 <= lots.sum() * block.lot_size <= exact_cost(block, lots)
+  claim lots.sum() > 0 or exact_cost(block, lots) == 0
 
   if lots.size > 0 {
     last = lots.size - 1
-    shares_within_bill(block, lots[..last])
-    prove bill(block, lots) == bill(block, lots[..last]) + lots[last] * lot_cost(block, last)
+    shares_within_cost(block, lots[..last])
+    prove exact_cost(block, lots)
+      == exact_cost(block, lots[..last]) + lots[last] * lot_cost(block, last)
   }
 }

@@ -2,7 +2,7 @@
 part of hand
 
 proof fn pairs_fit(block: Block, lots: [Lots]) {
-  require lots.size == block.fills.size, bill(block, lots) <= Int.max_value()
+  require lots.size == block.fills.size, exact_cost(block, lots) <= Int.max_value()
   claim every first in 0..lots.size {
     every second in 0..lots.size {
       if can_give_two(lots, first, second, 1) {
@@ -10,7 +10,7 @@ proof fn pairs_fit(block: Block, lots: [Lots]) {
       }
     }
   } by {
-    part_of_bill(block, lots, first, second, 1)
+    part_of_cost(block, lots, first, second, 1)
   }
 }
 

@@ -261,6 +261,6 @@ pub proof fn exchange_fits(allocation: Allocation, exchange: Exchange) {
 
   second = exchange.second else exchange.first
   two_funds_fit(allocation, exchange.from, exchange.to)
-  part_of_bill(block, from.lots, exchange.first.given, second.given, exchange.times)
-  part_of_bill(block, to.lots, exchange.first.taken, second.taken, exchange.times)
+  part_of_cost(block, from.lots, exchange.first.given, second.given, exchange.times)
+  part_of_cost(block, to.lots, exchange.first.taken, second.taken, exchange.times)
 }
