@@ -25,7 +25,7 @@ Comments in the code and the scripts cite these by number.
 - A lone CR in a cell counts as a line break.
 - An order or a fill is a positive whole number of lots, and a price is in yen, is more than 0 and has at most four decimal places. A block may cost up to about 922 trillion yen.
 - A blank name is refused. In comparing names, spaces at either end and invisible or control characters don't count, and nor do the forms that Unicode's NFKC makes equal, such as ㈱ and (株). Voicing marks do count, and so does a space inside a name, of either width.
-- An empty file is always refused, with no warning about its last line. So is a scale with no rows.
+- An empty file is always refused, with no warning about its last line.
 
 ### Which mistake is reported
 - The orders are checked first, then the fills, the block as a whole and the scale, which is checked even for `--csv trades`. The old module's deal comes next, and then the minimum, before the search begins.
